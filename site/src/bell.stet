@@ -1,0 +1,57 @@
+// A bell on the lathe. Its casting is private, so the page can show only what the player has found.
+import ./casting { Casting, Depth, Ring, max_depth, ring_count }
+import ./molds { Mold }
+import ./tones { Tone }
+
+pub type Tuning = sharp | sweet | flat
+
+pub type Bell {
+  pub readonly mold: Mold,
+  casting: Casting,
+  pub readonly depths: [Depth; ring_count] = [0; ring_count],
+}
+
+pub fn Bell.new(mold: Mold, take casting: Casting) -> Bell { Bell { mold, casting } }
+
+// How sharp a tone is, in cents.
+pub fn Bell.cents(self, tone: Tone) -> Int { @casting.sharpness(@depths, tone) }
+
+pub fn tuning_of(cents: Int, tolerance: Int) -> Tuning {
+  if cents > tolerance { :sharp } else if cents < -tolerance { :flat } else { :sweet }
+}
+
+pub fn Bell.tuning(self, tone: Tone) -> Tuning { tuning_of(@cents(tone), @mold.tolerance) }
+
+pub fn Bell.is_sweet(self) -> Bool {
+  claim result == every tone: Tone { -@mold.tolerance <= @cents(tone) <= @mold.tolerance }
+
+  Tone.all.all(tone => @tuning(tone) == :sweet)
+}
+
+pub fn Bell.is_true(self) -> Bool { Tone.all.all(tone => @cents(tone) == 0) }
+
+pub fn Bell.cut_count(self) -> Int { @depths.sum(depth => Int(depth)) }
+
+pub fn Bell.can_cut(self, ring: Ring) -> Bool { @depths[ring] < max_depth }
+
+// Takes one whole step from one ring. Returns false, and takes nothing, if it can't be cut.
+pub fn Bell.cut(edit self, ring: Ring) -> Bool {
+  claim result == (old @depths[ring] < max_depth)
+  claim every other in 0..ring_count {
+    @depths[other] == old @depths[other] + Int(result and other == ring)
+  }
+
+  claim identical(self, Bell { ..old self, depths: @depths })
+
+  if not @can_cut(ring) { return false }
+  @depths[ring] += 1
+  true
+}
+
+// How far a cut from this ring lowers this tone, which is only known once the ring has been cut.
+pub fn Bell.measured(self, ring: Ring, tone: Tone) -> Int? {
+  claim (result is none) == (@depths[ring] == 0)
+
+  if @depths[ring] == 0 { return none }
+  @casting.drop(ring, tone)
+}

@@ -1,0 +1,66 @@
+// The rules of the game that take more than one call to state. Nothing here runs in the page.
+import ./bell { Bell }
+import ./casting { Casting, Ring, max_depth, ring_count }
+import ./molds { Mold }
+import ./tones { Tone }
+
+// A fresh bell after these cuts have been tried, one after another.
+pub fn after_cuts(mold: Mold, casting: Casting, cuts: [Ring]) -> Bell {
+  claim every ring in 0..ring_count { result.depths[ring] == min(cuts.count_of(ring), max_depth) }
+  claim every tone: Tone { result.cents(tone) == casting.sharpness(result.depths, tone) }
+
+  var bell = Bell(mold, casting)
+  for ring in cuts { _ = bell.cut(ring) }
+  bell
+}
+
+pub proof fn a_fresh_bell_clashes(mold: Mold, casting: Casting, tone: Tone) {
+  claim Bell(mold, casting).tuning(tone) == :sharp
+}
+
+pub proof fn order_does_not_matter(
+  mold: Mold,
+  casting: Casting,
+  cuts: [Ring],
+  shuffled: [Ring],
+  tone: Tone,
+) {
+  require is_permutation(cuts, shuffled)
+  claim after_cuts(mold, casting, cuts).cents(tone)
+    == after_cuts(mold, casting, shuffled).cents(tone)
+}
+
+// Whatever trial cuts were made, taking off the rest of the added metal leaves the tuned bell.
+pub proof fn removing_the_spare_metal_tunes_it(mold: Mold, casting: Casting, cuts: [Ring]) {
+  require every ring in 0..ring_count { cuts.count_of(ring) == casting.spare[ring] }
+  claim after_cuts(mold, casting, cuts).is_true()
+  claim after_cuts(mold, casting, cuts).is_sweet()
+}
+
+// One trial cut for each ring takes only spare metal, and leaves no tone below its true pitch.
+pub proof fn trial_cuts_are_safe(mold: Mold, casting: Casting, trials: [Ring], tone: Tone) {
+  require every ring in 0..ring_count { trials.count_of(ring) <= 1 }
+  claim every ring in 0..ring_count {
+    after_cuts(mold, casting, trials).depths[ring] <= casting.spare[ring]
+  }
+
+  claim after_cuts(mold, casting, trials).cents(tone) >= 0
+}
+
+fn after_cut(take bell: Bell, ring: Ring) -> Bell {
+  _ = bell.cut(ring)
+  bell
+}
+
+pub proof fn no_cut_raises_a_tone(bell: Bell, ring: Ring, tone: Tone) {
+  claim after_cut(bell, ring).cents(tone) <= bell.cents(tone)
+}
+
+// The notebook's figure for a ring is how far the tone really moves, at its first cut or any other.
+pub proof fn the_notebook_is_right(bell: Bell, ring: Ring, tone: Tone) {
+  require bell.can_cut(ring)
+
+  spec after = after_cut(bell, ring)
+  claim after.measured(ring, tone) == some(bell.cents(tone) - after.cents(tone))
+  claim bell.measured(ring, tone) is none or bell.measured(ring, tone) == after.measured(ring, tone)
+}
