@@ -1,3 +1,5 @@
+import widgets/tabs
+import ./beam { Beam }
 import ./foundry
 import ./lathe { Lathe }
 
@@ -8,9 +10,12 @@ view Page() {
         <h1>"Tuning the Fresh Bell"</h1>
         <p>"Five tones, eight rings, and no way to put the metal back."</p>
       </hgroup>
+      <Beam/>
     </header>
-    <div class="bench">
-      <Lathe bell={foundry.bell}/>
-    </div>
+    <tabs.Panel id="bells">
+      <div class="bench">
+        <Lathe bell={foundry.bell}/>
+      </div>
+    </tabs.Panel>
   </main>
 }

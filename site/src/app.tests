@@ -19,3 +19,35 @@ test "a ring can't be cut a ninth time" {
 
   expect tab.is_disabled("Cut ring 1")
 }
+
+test "each bell keeps its own cuts, and a reload doesn't put metal back" {
+  tab = open_tab("/")
+  tab.click("Cut ring 1")
+  tab.click(css(".name", text: "Heron"))
+  expect tab.count(css(".shaved")) == 0
+  tab.click("Choose ring 7")
+  tab.click("Cut ring 7")
+  tab.reload()
+  expect tab.texts(css("[aria-selected=true] .name")) == ["Heron"]
+  expect tab.texts(css(".shaved")) == ["7"]
+  tab.click(css(".name", text: "Wren"))
+  expect tab.texts(css(".shaved")) == ["1"]
+}
+
+test "two windows work on the same bell, and neither undoes the other's cut" {
+  (first, second) = (open_tab("/"), open_tab("/"))
+  second.click("Choose ring 2")
+  first.click("Cut ring 1")
+  second.click("Cut ring 2")
+  wait(1s)
+  expect first.texts(css(".shaved")) == ["1", "2"]
+  expect second.texts(css(".shaved")) == ["1", "2"]
+}
+
+test "a damaged save gives fresh bells" {
+  tab = open_tab("/")
+  tab.store(:local, "tower", each("nonsense", `{"bells":[]}`))
+  tab.reload()
+  tab.click("Cut ring 1")
+  expect tab.texts(css(".shaved")) == ["1"]
+}

@@ -1,4 +1,5 @@
 // A bell on the lathe. Its casting is private, so the page can show only what the player has found.
+import json { Json }
 import ./casting { Casting, Depth, Ring, max_depth, ring_count }
 import ./molds { Mold }
 import ./tones { Tone }
@@ -10,6 +11,8 @@ pub type Bell {
   casting: Casting,
   pub readonly depths: [Depth; ring_count] = [0; ring_count],
 }
+
+pub Bell is Json
 
 pub fn Bell.new(mold: Mold, take casting: Casting) -> Bell { Bell { mold, casting } }
 

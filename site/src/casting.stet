@@ -1,5 +1,6 @@
 // What the player can't see in a bell: how much spare metal each ring has, and what that does to
 // the tones. Pitch is in whole cents, which are hundredths of a semitone, so nothing is rounded.
+import json { Json }
 import ./tones { Tone, tone_count }
 
 pub const ring_count = 8
@@ -24,6 +25,9 @@ pub type Pull = Int where 0 <= it <= 12
 pub data Response { governor: Ring, lead: Lead, pulls: [Pull; ring_count] }
 
 pub data Casting { spare: [Spare; ring_count], responses: [Response; tone_count] }
+
+pub Response is Json
+pub Casting is Json
 
 pub fn Casting.governor(self, tone: Tone) -> Ring {
   // A tone's governor moves it further than any other ring does, so there's never a tie.

@@ -1,15 +1,34 @@
 // The page's state, and the things that the player can do to it.
-import ./bell { Bell }
+import storage
 import ./casting { Ring }
 import ./molds { Mold }
+import ./tower { Move, Tower }
 
 const cutting_time = 450ms
 
-pub var bell = Bell(:wren, Mold.wren.cast(Random.below(1 << 40)))
+var first_tower = Tower(new_seed())
+live saved_tower = storage.slot("tower", @first_tower)
+live saved_mold = storage.slot("mold", Mold.wren)
+
+pub live tower = @saved_tower.value
+pub live bell = @tower.bell(@saved_mold.value)
 pub var chosen_ring: Ring = 0
 
 // The picture starts its animation again whenever this goes up.
 pub var strikes = 0
+
+fn new_seed() -> Int { Random.below(1 << 40) }
+
+fn apply(move: Move) -> Bool {
+  mold = @bell.mold
+  @saved_tower.change(it => it.apply(mold, move))
+}
+
+pub fn choose_bell(mold: Mold) {
+  cut.stop()
+  @saved_mold.set(mold)
+  @chosen_ring = 0
+}
 
 pub fn choose_ring(ring: Ring) { @chosen_ring = ring }
 
@@ -19,7 +38,7 @@ pub fn strike() { @strikes += 1 }
 pub action cut(ring: Ring) {
   skip if running for ring
 
-  if not @bell.cut(ring) { return }
+  if not apply(:cut(ring)) { return }
   await sleep(cutting_time)
   strike()
 }

@@ -1,4 +1,5 @@
 // The tower's five molds, and how a bell is cast in one.
+import json { Json }
 import random
 import ./casting { Casting, Pull, Response, Ring, Spare, ring_count }
 import ./tones { tone_count }
@@ -16,6 +17,8 @@ pub table Mold | label: Str | note: Str | hertz: F64 | tolerance: Tolerance | re
   heron   | "Heron"   | "D"     | 293.66 | 5  | 2 | 10 | 4 | 3
   bittern | "Bittern" | "low G" | 196.0  | 4  | 3 | 12 | 5 | 3
 }
+
+pub Mold is Json
 
 // Decides how a tuned bell responds to its rings, and then adds metal to each of them.
 pub fn Mold.cast(self, seed: Int) -> Casting {

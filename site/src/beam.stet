@@ -1,0 +1,28 @@
+// The tower's five bells in a row, as tabs that choose which one to work on.
+import widgets/tabs
+import ./bell { Bell }
+import ./foundry
+import ./molds { Mold }
+import ./shapes
+
+pub view Beam() {
+  <div class="beam">
+    <tabs.Tabs
+      id="bells"
+      aria-label="The tower's bells"
+      items={Mold.all}
+      selected={foundry.bell.mold}
+      on.select={foundry.choose_bell(value)}
+    >
+      view label(mold) { <SmallBell bell={foundry.tower.bell(mold)}/> }
+    </tabs.Tabs>
+  </div>
+}
+
+view SmallBell(bell: Bell) {
+  <svg viewBox="-215 -270 430 465" width={28 + 4 * Int(bell.mold)} aria-hidden="true">
+    <rect x="-24" y="-270" width="48" height="80"/>
+    <path d={shapes.silhouette()}/>
+  </svg>
+  <span class="name">{bell.mold.label}</span>
+}

@@ -1,0 +1,35 @@
+// The five bells of the clock tower, which are all that the page saves of the game.
+import json { Json }
+import ./bell { Bell }
+import ./casting { Ring, ring_count }
+import ./molds { Mold }
+import ./tones { Tone }
+
+// Everything that the player can do to a bell, short of melting it down.
+pub type Move = cut(Ring)
+
+pub type Tower { pub readonly bells: List<Bell> }
+  claim @bells.size == Mold.all.size
+  claim every i in 0..@bells.size { Int(@bells[i].mold) == i }
+
+pub Tower is Json
+
+pub fn Tower.new(seed: Int) -> Tower {
+  Tower { bells: Mold.all.map(mold => Bell(mold, mold.cast(seed))) }
+}
+
+pub fn Tower.bell(self, mold: Mold) -> Bell { @bells[Int(mold)] }
+
+// Returns false if the move is refused.
+pub fn Tower.apply(edit self, mold: Mold, move: Move) -> Bool {
+  // No move puts metal back, raises a tone or touches another bell.
+  claim every ring in 0..ring_count { @bell(mold).depths[ring] >= old @bell(mold).depths[ring] }
+  claim every tone: Tone { @bell(mold).cents(tone) <= old @bell(mold).cents(tone) }
+  claim every other: Mold { other == mold or @bell(other) == old @bell(other) }
+  claim result or @bell(mold) == old @bell(mold)
+
+  edit bell = @bells[Int(mold)]
+  match move {
+    :cut(ring) => bell.cut(ring)
+  }
+}
