@@ -1,6 +1,7 @@
 import widgets/tabs
 import ./beam { Beam }
 import ./foundry
+import ./gauges { Gauges }
 import ./lathe { Lathe }
 
 view Page() {
@@ -15,6 +16,9 @@ view Page() {
     <tabs.Panel id="bells">
       <div class="bench">
         <Lathe bell={foundry.bell}/>
+        <section class="desk" aria-label="Measurements">
+          <Gauges bell={foundry.bell}/>
+        </section>
       </div>
     </tabs.Panel>
   </main>

@@ -1,4 +1,5 @@
 import test_tabs { css, open_tab, wait }
+import ./visits { choose_bell }
 
 with test_tabs
 
@@ -23,14 +24,14 @@ test "a ring can't be cut a ninth time" {
 test "each bell keeps its own cuts, and a reload doesn't put metal back" {
   tab = open_tab("/")
   tab.click("Cut ring 1")
-  tab.click(css(".name", text: "Heron"))
+  choose_bell(tab, "Heron")
   expect tab.count(css(".shaved")) == 0
   tab.click("Choose ring 7")
   tab.click("Cut ring 7")
   tab.reload()
   expect tab.texts(css("[aria-selected=true] .name")) == ["Heron"]
   expect tab.texts(css(".shaved")) == ["7"]
-  tab.click(css(".name", text: "Wren"))
+  choose_bell(tab, "Wren")
   expect tab.texts(css(".shaved")) == ["1"]
 }
 

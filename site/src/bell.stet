@@ -10,6 +10,7 @@ pub type Bell {
   pub readonly mold: Mold,
   casting: Casting,
   pub readonly depths: [Depth; ring_count] = [0; ring_count],
+  pub readonly last_cut: Ring? = none,
 }
 
 pub Bell is Json
@@ -18,6 +19,8 @@ pub fn Bell.new(mold: Mold, take casting: Casting) -> Bell { Bell { mold, castin
 
 // How sharp a tone is, in cents.
 pub fn Bell.cents(self, tone: Tone) -> Int { @casting.sharpness(@depths, tone) }
+
+pub fn Bell.fresh_cents(self, tone: Tone) -> Int { @casting.sharpness([0; ring_count], tone) }
 
 pub fn tuning_of(cents: Int, tolerance: Int) -> Tuning {
   if cents > tolerance { :sharp } else if cents < -tolerance { :flat } else { :sweet }
@@ -44,10 +47,11 @@ pub fn Bell.cut(edit self, ring: Ring) -> Bool {
     @depths[other] == old @depths[other] + Int(result and other == ring)
   }
 
-  claim identical(self, Bell { ..old self, depths: @depths })
+  claim identical(self, Bell { ..old self, depths: @depths, last_cut: @last_cut })
 
   if not @can_cut(ring) { return false }
   @depths[ring] += 1
+  @last_cut = ring
   true
 }
 
@@ -57,4 +61,16 @@ pub fn Bell.measured(self, ring: Ring, tone: Tone) -> Int? {
 
   if @depths[ring] == 0 { return none }
   @casting.drop(ring, tone)
+}
+
+// How far the latest cut lowered this tone.
+pub fn Bell.last_move(self, tone: Tone) -> Int {
+  ring = @last_cut else return 0
+  @casting.drop(ring, tone)
+}
+
+// Where one more cut would leave a tone, if the ring has been measured and can still be cut.
+pub fn Bell.forecast(self, ring: Ring, tone: Tone) -> Int? {
+  if not @can_cut(ring) { return none }
+  @cents(tone) - (try @measured(ring, tone))
 }

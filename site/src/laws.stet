@@ -64,3 +64,11 @@ pub proof fn the_notebook_is_right(bell: Bell, ring: Ring, tone: Tone) {
   claim after.measured(ring, tone) == some(bell.cents(tone) - after.cents(tone))
   claim bell.measured(ring, tone) is none or bell.measured(ring, tone) == after.measured(ring, tone)
 }
+
+pub proof fn the_gauges_are_right(bell: Bell, ring: Ring, tone: Tone) {
+  require bell.can_cut(ring)
+
+  spec after = after_cut(bell, ring)
+  claim after.last_move(tone) == bell.cents(tone) - after.cents(tone)
+  claim if bell.depths[ring] > 0 { bell.forecast(ring, tone) == some(after.cents(tone)) }
+}

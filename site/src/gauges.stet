@@ -1,0 +1,66 @@
+// A gauge for each tone: where it is, how far the last cut moved it, and where the next would go.
+import ./bell { Bell, tuning_of }
+import ./dial { height, signed }
+import ./foundry
+import ./tones { Tone }
+
+pub view Gauges(bell: Bell) {
+  <div class="gauges" key={bell.mold}>
+    <div class="legend">
+      <h2>"Tones"</h2>
+      <p>"in cents from true"</p>
+      <ul>
+        <li class="now">"now"</li>
+        <li class="next">"next cut"</li>
+        <li class="goal">"sweet ±{bell.mold.tolerance}"</li>
+      </ul>
+    </div>
+    for tone in Tone.all {
+      <Gauge bell={bell} tone={tone}/>
+    }
+  </div>
+}
+
+view Gauge(bell: Bell, tone: Tone) {
+  moved = bell.last_move(tone)
+
+  <div
+    class="gauge tone-{tone.name} is-{bell.tuning(tone).name}"
+    role="group"
+    aria-label={tone.label}
+  >
+    <span class="tone">{tone.label}</span>
+    <Track bell={bell} tone={tone}/>
+    <strong class="cents">{signed(bell.cents(tone))}</strong>
+    <span class="tuning">{bell.tuning(tone).name}</span>
+    <span class="moved">
+      if moved > 0 { "fell {moved}" }
+    </span>
+  </div>
+}
+
+view Track(bell: Bell, tone: Tone) {
+  cents = bell.cents(tone)
+  tolerance = bell.mold.tolerance
+
+  <div class="track">
+    <Stretch class="target" bell={bell} from={-tolerance} to={tolerance}/>
+    <Stretch class="trail" bell={bell} from={cents} to={cents + bell.last_move(tone)}/>
+    <div class="needle" style.bottom="{height(bell, cents)}%"></div>
+    if bell.forecast(foundry.chosen_ring, tone) is some(next) and next != cents {
+      <div
+        class="forecast"
+        class.too-far={tuning_of(next, tolerance) == :flat}
+        style.bottom="{height(bell, next)}%"
+      >
+        <span class="sr-only">"After the next cut: "</span>
+        <small>{signed(next)}</small>
+      </div>
+    }
+  </div>
+}
+
+// The part of a track between two pitches.
+view Stretch(bell: Bell, from: Int, to: Int, ...div) {
+  <div style.bottom="{height(bell, from)}%" style.top="{100 - height(bell, to)}%" ...></div>
+}

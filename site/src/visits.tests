@@ -1,0 +1,28 @@
+// Steps that the page tests share.
+import json
+import test_tabs { BrowserTab, css, open_tab, wait }
+import ./bell { Bell }
+import ./molds { Mold }
+import ./samples { sample }
+
+// Opens the page with this bell on the lathe. The tower's other bells are uncut samples.
+pub fn open_with(bell: Bell) -> BrowserTab {
+  bells = Mold.all.map(mold => if mold == bell.mold { bell } else { sample([], mold: mold) })
+  tab = open_tab("/")
+  tab.store(:local, "tower", "\{\"bells\":{json.encode(bells)}}")
+  tab.store(:local, "mold", json.encode(bell.mold))
+  tab.reload()
+  tab
+}
+
+pub fn cut_rings(tab: BrowserTab, numbers: [Int]) {
+  for number in numbers {
+    tab.click("Choose ring {number}")
+    tab.click("Cut ring {number}")
+    wait(1s)
+  }
+}
+
+pub fn choose_bell(tab: BrowserTab, name: Str) { tab.click(css(".name", text: name)) }
+
+pub fn readings(tab: BrowserTab) -> Text { tab.texts(css(".cents")).join(" ") }
