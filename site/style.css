@@ -16,9 +16,12 @@
 }
 
 body {
+  min-height: 100dvh;
   color: var(--chalk);
   background: radial-gradient(60rem 44rem at 26% 24rem, #33220f, transparent 70%) no-repeat var(--night);
 }
+
+h2 { margin: 0; color: var(--chalk); font-size: 1.25rem; font-weight: 500; line-height: 1.2 }
 
 /* A tone has one color, wherever it's shown. */
 .tone-hum { --tone: #b9a2ff }

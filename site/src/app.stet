@@ -3,6 +3,7 @@ import ./beam { Beam }
 import ./foundry
 import ./gauges { Gauges }
 import ./lathe { Lathe }
+import ./notebook { Notebook }
 
 view Page() {
   <main class="foundry dark">
@@ -18,6 +19,7 @@ view Page() {
         <Lathe bell={foundry.bell}/>
         <section class="desk" aria-label="Measurements">
           <Gauges bell={foundry.bell}/>
+          <Notebook bell={foundry.bell}/>
         </section>
       </div>
     </tabs.Panel>

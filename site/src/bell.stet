@@ -2,7 +2,7 @@
 import json { Json }
 import ./casting { Casting, Depth, Ring, max_depth, ring_count }
 import ./molds { Mold }
-import ./tones { Tone }
+import ./tones { Tone, tone_count }
 
 pub type Tuning = sharp | sweet | flat
 
@@ -11,6 +11,7 @@ pub type Bell {
   casting: Casting,
   pub readonly depths: [Depth; ring_count] = [0; ring_count],
   pub readonly last_cut: Ring? = none,
+  pub readonly guesses: [Ring?; tone_count] = [none; tone_count],
 }
 
 pub Bell is Json
@@ -73,4 +74,12 @@ pub fn Bell.last_move(self, tone: Tone) -> Int {
 pub fn Bell.forecast(self, ring: Ring, tone: Tone) -> Int? {
   if not @can_cut(ring) { return none }
   @cents(tone) - (try @measured(ring, tone))
+}
+
+// The ring that the player says governs this tone.
+pub fn Bell.guess(self, tone: Tone) -> Ring? { @guesses[Int(tone)] }
+
+pub fn Bell.name(edit self, tone: Tone, ring: Ring?) -> Bool {
+  @guesses[Int(tone)] = ring
+  true
 }

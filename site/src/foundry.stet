@@ -2,6 +2,7 @@
 import storage
 import ./casting { Ring }
 import ./molds { Mold }
+import ./tones { Tone }
 import ./tower { Move, Tower }
 
 const cutting_time = 450ms
@@ -42,3 +43,5 @@ pub action cut(ring: Ring) {
   await sleep(cutting_time)
   strike()
 }
+
+pub fn name(tone: Tone, ring: Ring?) { _ = apply(:name(tone, ring)) }

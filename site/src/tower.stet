@@ -6,7 +6,7 @@ import ./molds { Mold }
 import ./tones { Tone }
 
 // Everything that the player can do to a bell, short of melting it down.
-pub type Move = cut(Ring)
+pub type Move = cut(Ring) | name(tone: Tone, ring: Ring?)
 
 pub type Tower { pub readonly bells: List<Bell> }
   claim @bells.size == Mold.all.size
@@ -31,5 +31,6 @@ pub fn Tower.apply(edit self, mold: Mold, move: Move) -> Bool {
   edit bell = @bells[Int(mold)]
   match move {
     :cut(ring) => bell.cut(ring)
+    :name(tone, ring) => bell.name(tone, ring)
   }
 }

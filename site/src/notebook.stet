@@ -1,0 +1,85 @@
+// The record of what each ring's cut did, where the player names the ring that governs each tone.
+import fields
+import extra/data_table
+import ./bell { Bell }
+import ./casting { Ring, ring_count }
+import ./dial { signed }
+import ./foundry
+import ./tones { Tone }
+
+data Line { ring: Ring }
+Line is fields.Fields
+
+pub view Notebook(bell: Bell) {
+  // The rows stay in the order of the rings in the picture, so no column sorts.
+  live columns = [data_table.column("ring", "Ring", sortable: false)]
+    + Tone.all.map(tone => data_table.column(tone.name, tone.label, has_data: false))
+  live lines = List.filled_by(ring_count, ring => Line { ring })
+  live table = data_table.table(@lines, line => "{line.ring}", @columns)
+
+  <div class="notebook">
+    <hgroup>
+      <h2>"Notebook"</h2>
+      <p>"What one cut does. Circle the ring that moves each tone most."</p>
+    </hgroup>
+    <data_table.Table table={@table} label="Notebook" cards={false} class="pages">
+      view cell(line, field) {
+        if Tone.from_name(field) is some(tone) {
+          <Figure bell={bell} ring={line.ring} tone={tone}/>
+        } else {
+          <RingButton bell={bell} ring={line.ring}/>
+        }
+      }
+    </data_table.Table>
+    <div class="guesses">
+      <span>"Governing ring"</span>
+      for tone in Tone.all {
+        <Guess bell={bell} tone={tone}/>
+      }
+    </div>
+  </div>
+}
+
+view RingButton(bell: Bell, ring: Ring) {
+  <button
+    class="plain ring"
+    aria-pressed={ring == foundry.chosen_ring}
+    on.click={foundry.choose_ring(ring)}
+  >
+    <b>"{ring + 1}"</b>
+    " "
+    <span class="depth">{Int(bell.depths[ring]).with_noun("cut", "cuts")}</span>
+  </button>
+}
+
+view Figure(bell: Bell, ring: Ring, tone: Tone) {
+  is_named = bell.guess(tone) == ring
+
+  if bell.measured(ring, tone) is some(drop) {
+    <button
+      class="plain figure tone-{tone.name}"
+      class.unmoved={drop == 0}
+      aria-label="Ring {ring + 1} lowers the {tone.name} by {drop}"
+      aria-pressed={is_named}
+      on.click={foundry.name(tone, if is_named { none } else { ring })}
+    >
+      {signed(-drop)}
+    </button>
+  } else {
+    <span class="figure unmoved">"?"</span>
+  }
+}
+
+view Guess(bell: Bell, tone: Tone) {
+  <select
+    class="tone-{tone.name}"
+    aria-label="The ring that governs the {tone.name}"
+    value={bell.guess(tone).map(ring => ring + 1) else 0}
+    on.change={foundry.name(tone, Ring.of(value - 1))}
+  >
+    <option value="0">"?"</option>
+    for number in 1..=ring_count {
+      <option value={number}>"{number}"</option>
+    }
+  </select>
+}

@@ -1,0 +1,51 @@
+import test_tabs { BrowserTab, css }
+import ./samples { sample, trial_cuts }
+import ./visits { cut_rings, open_with, readings }
+
+with test_tabs
+
+const hum_field = "The ring that governs the hum"
+
+fn figures(tab: BrowserTab, number: Int) -> Text {
+  tab.texts(css(".figure"))[5 * (number - 1)..5 * number].join(" ")
+}
+
+fn circled(tab: BrowserTab) -> List<Text> { tab.texts(css(".figure[aria-pressed=true]")) }
+
+test "a ring's row is hidden until it's cut, and then shows what one cut does" {
+  tab = open_with(sample([]))
+  expect tab.texts(css(".figure")) == List.filled(40, "?")
+  cut_rings(tab, [6, 6, 2])
+  expect figures(tab, 6) == "0 0 −2 0 −22"
+  expect figures(tab, 2) == "−2 0 0 0 −4"
+  expect figures(tab, 5) == "? ? ? ? ?"
+  expect tab.texts(css(".depth"))[..6]
+    == ["0 cuts", "1 cut", "0 cuts", "0 cuts", "0 cuts", "2 cuts"]
+}
+
+test "a row's number chooses its ring" {
+  tab = open_with(sample([]))
+  tab.click("5 0 cuts")
+  expect tab.is_visible("Cut ring 5") and tab.texts(css(".ring[aria-pressed=true] b")) == ["5"]
+}
+
+test "circling a figure names its ring, and can be moved or rubbed out" {
+  tab = open_with(sample(trial_cuts))
+  tab.click("Ring 8 lowers the hum by 3")
+  expect tab.value(hum_field) == "8"
+  tab.click("Ring 4 lowers the hum by 20")
+  tab.click("Ring 1 lowers the prime by 16")
+  expect circled(tab) == ["−16", "−20"]
+  tab.click("Ring 4 lowers the hum by 20")
+  expect circled(tab) == ["−16"] and tab.value(hum_field) == "0"
+  expect readings(tab) == "+26 +20 +30 +39 +24"
+}
+
+test "picking a ring from the list circles its figure, and is remembered" {
+  tab = open_with(sample(trial_cuts))
+  tab.type(hum_field, "8")
+  tab.reload()
+  expect circled(tab) == ["−3"]
+  tab.type(hum_field, "?")
+  expect circled(tab).is_empty()
+}
