@@ -2,6 +2,8 @@
 
 header { display: flex; flex-wrap: wrap; align-items: center; justify-content: space-between; gap: 0.75rem 1.5rem; margin-bottom: 1rem }
 h1 { margin: 0; color: var(--brass); font-size: 2rem; font-weight: 500; line-height: 1.15 }
+hgroup { flex: 1 }
+.tools { display: flex; gap: 0.25rem }
 hgroup p { margin: 0; color: var(--ash) }
 
 .bench { display: grid; grid-template-columns: minmax(0, 1fr) minmax(0, 1fr); gap: 1rem 2.5rem; align-items: start }

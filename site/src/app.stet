@@ -1,9 +1,15 @@
+import icons { Icon }
 import widgets/tabs
+import widgets/tooltips
 import ./beam { Beam }
 import ./foundry
 import ./gauges { Gauges }
 import ./lathe { Lathe }
 import ./notebook { Notebook }
+import ./sound
+import ./speaker { Speaker, WebSpeaker }
+
+with Speaker = WebSpeaker {}
 
 view Page() {
   <main class="foundry dark">
@@ -13,6 +19,7 @@ view Page() {
         <p>"Five tones, eight rings, and no way to put the metal back."</p>
       </hgroup>
       <Beam/>
+      <Tools/>
     </header>
     <tabs.Panel id="bells">
       <div class="bench">
@@ -23,5 +30,20 @@ view Page() {
         </section>
       </div>
     </tabs.Panel>
+    <tooltips.Tooltips/>
   </main>
+}
+
+view Tools() {
+  <div class="tools">
+    <button
+      class="ghost icon"
+      aria-label="Mute"
+      data-tip="Mute"
+      aria-pressed={sound.is_muted}
+      on.click={sound.toggle_mute()}
+    >
+      <Icon name={if sound.is_muted { icons.volume_x } else { icons.volume_2 }}/>
+    </button>
+  </div>
 }

@@ -2,6 +2,8 @@
 import storage
 import ./casting { Ring }
 import ./molds { Mold }
+import ./score { Wave }
+import ./sound
 import ./tones { Tone }
 import ./tower { Move, Tower }
 
@@ -33,13 +35,28 @@ pub fn choose_bell(mold: Mold) {
 
 pub fn choose_ring(ring: Ring) { @chosen_ring = ring }
 
-pub fn strike() { @strikes += 1 }
+// The last sound is damped first, since its old pitches would clash with the new ones.
+fn listen_to(waves: [Wave]) {
+  sound.hush()
+  sound.play(waves)
+}
+
+pub fn strike() {
+  @strikes += 1
+  listen_to(score.struck(@bell))
+}
+
+pub fn hear_in_tune() { listen_to(score.in_tune(@bell.mold)) }
+
+pub fn hear_alone(tone: Tone) { listen_to(score.alone(@bell, tone)) }
 
 // Cuts a ring, and strikes the bell when the lathe stops. A double click takes only one cut.
 pub action cut(ring: Ring) {
   skip if running for ring
 
   if not apply(:cut(ring)) { return }
+  sound.hush()
+  sound.scrape(cutting_time)
   await sleep(cutting_time)
   strike()
 }

@@ -10,7 +10,7 @@
 .goal::before { height: 0.6rem; background: #8fdca455 }
 
 .gauge { display: grid; justify-items: center; font-variant-numeric: tabular-nums; line-height: 1.2 }
-.tone { color: var(--tone); font-weight: 600 }
+.tone { display: flex; align-items: center; gap: 0.15rem; min-height: 1.5rem; color: var(--tone); font-weight: 600 }
 .cents { font-size: 1.3rem }
 .tuning, .moved { min-height: 0.95rem; color: var(--ash); font-size: 0.78rem }
 .moved { color: var(--tone) }
@@ -27,5 +27,6 @@
 .too-far { color: var(--flat); font-weight: 700 }
 
 @media (max-width: 56rem) {
+  .tone { font-size: 0.8rem }
   .track { width: 1rem; height: 6.5rem }
 }

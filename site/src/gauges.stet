@@ -1,4 +1,5 @@
 // A gauge for each tone: where it is, how far the last cut moved it, and where the next would go.
+import icons { Icon }
 import ./bell { Bell, tuning_of }
 import ./dial { height, signed }
 import ./foundry
@@ -29,7 +30,15 @@ view Gauge(bell: Bell, tone: Tone) {
     role="group"
     aria-label={tone.label}
   >
-    <span class="tone">{tone.label}</span>
+    <button
+      class="plain tone"
+      aria-label="Hear the {tone.name} alone"
+      data-tip="The {tone.name} is {tone.interval}. Click to hear it alone."
+      on.click={foundry.hear_alone(tone)}
+    >
+      {tone.label}
+      <Icon class="wide-only" name={icons.volume_1}/>
+    </button>
     <Track bell={bell} tone={tone}/>
     <strong class="cents">{signed(bell.cents(tone))}</strong>
     <span class="tuning">{bell.tuning(tone).name}</span>

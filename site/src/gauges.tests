@@ -1,8 +1,9 @@
 import test_tabs { css, wait }
 import ./samples { sample }
-import ./visits { cut_rings, open_with, readings }
+import ./speaker { Speaker }
+import ./visits { SilentSpeaker, cut_rings, open_with, readings }
 
-with test_tabs
+with test_tabs, Speaker = SilentSpeaker {}
 
 test "the gauges show each tone, and how far the last cut moved it" {
   tab = open_with(sample([]))

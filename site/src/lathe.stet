@@ -14,6 +14,7 @@ pub view Lathe(bell: Bell) {
         "Cut ring {ring + 1}"
       </button>
       <button on.click={foundry.strike()}><Icon name={icons.gavel}/>"Strike"</button>
+      <button on.click={foundry.hear_in_tune()}><Icon name={icons.ear}/>"Hear it in tune"</button>
     </div>
   </section>
 }

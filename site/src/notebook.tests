@@ -1,8 +1,9 @@
 import test_tabs { BrowserTab, css }
 import ./samples { sample, trial_cuts }
-import ./visits { cut_rings, open_with, readings }
+import ./speaker { Speaker }
+import ./visits { SilentSpeaker, cut_rings, open_with, readings }
 
-with test_tabs
+with test_tabs, Speaker = SilentSpeaker {}
 
 const hum_field = "The ring that governs the hum"
 

@@ -4,6 +4,16 @@ import test_tabs { BrowserTab, css, open_tab, wait }
 import ./bell { Bell }
 import ./molds { Mold }
 import ./samples { sample }
+import ./score { Wave }
+import ./speaker { Speaker }
+
+pub data SilentSpeaker {}
+
+pub SilentSpeaker is Speaker {
+  fn play(self, _waves: [Wave]) {}
+  fn scrape(self, _seconds: F64) {}
+  fn hush(self) {}
+}
 
 // Opens the page with this bell on the lathe. The tower's other bells are uncut samples.
 pub fn open_with(bell: Bell) -> BrowserTab {
