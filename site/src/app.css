@@ -8,12 +8,8 @@ hgroup p { margin: 0; color: var(--ash) }
 
 .bench { display: grid; grid-template-columns: minmax(0, 1fr) minmax(0, 1fr); gap: 1rem 2.5rem; align-items: start }
 
-/* The margin is the column to the left of the five tones' columns. */
-.desk { --margin: 8.5rem; padding: 0.9rem 1.1rem; border: 1px solid var(--seam); border-radius: 0.9rem; background: var(--bench) }
-
 @media (max-width: 56rem) {
   .foundry { padding: 0.75rem }
   h1 { font-size: 1.6rem }
-  .desk { --margin: 4.9rem; padding: 0.75rem 0.5rem }
   .bench { grid-template-columns: minmax(0, 1fr) }
 }

@@ -1,15 +1,19 @@
 import icons { Icon }
+import widgets/dialog
 import widgets/tabs
 import widgets/tooltips
 import ./beam { Beam }
+import ./desk { Desk }
 import ./foundry
-import ./gauges { Gauges }
 import ./lathe { Lathe }
-import ./notebook { Notebook }
 import ./sound
 import ./speaker { Speaker, WebSpeaker }
+import ./tower { Tower }
 
 with Speaker = WebSpeaker {}
+
+// No bell is melted down unless the player has said yes.
+claim before Tower.recast(_, _, _) { dialog.confirm returned true }
 
 view Page() {
   <main class="foundry dark">
@@ -24,12 +28,10 @@ view Page() {
     <tabs.Panel id="bells">
       <div class="bench">
         <Lathe bell={foundry.bell}/>
-        <section class="desk" aria-label="Measurements">
-          <Gauges bell={foundry.bell}/>
-          <Notebook bell={foundry.bell}/>
-        </section>
+        <Desk bell={foundry.bell}/>
       </div>
     </tabs.Panel>
+    <dialog.ConfirmDialog/>
     <tooltips.Tooltips/>
   </main>
 }

@@ -4,6 +4,7 @@ import ./bell { Bell }
 import ./foundry
 import ./molds { Mold }
 import ./shapes
+import ./verdict { judge }
 
 pub view Beam() {
   <div class="beam">
@@ -20,9 +21,19 @@ pub view Beam() {
 }
 
 view SmallBell(bell: Bell) {
-  <svg viewBox="-215 -270 430 465" width={28 + 4 * Int(bell.mold)} aria-hidden="true">
+  <svg
+    class.bright={bell.is_hung and bell.is_sweet()}
+    viewBox="-215 -270 430 465"
+    width={28 + 4 * Int(bell.mold)}
+    aria-hidden="true"
+  >
     <rect x="-24" y="-270" width="48" height="80"/>
     <path d={shapes.silhouette()}/>
   </svg>
   <span class="name">{bell.mold.label}</span>
+  if judge(bell)?.stars() is some(stars) {
+    <span class="stars" role="img" aria-label="{stars} of 3 stars">
+      "{"★".repeat(stars)}{"☆".repeat(3 - stars)}"
+    </span>
+  }
 }

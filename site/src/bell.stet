@@ -12,6 +12,7 @@ pub type Bell {
   pub readonly depths: [Depth; ring_count] = [0; ring_count],
   pub readonly last_cut: Ring? = none,
   pub readonly guesses: [Ring?; tone_count] = [none; tone_count],
+  pub readonly is_hung: Bool = false,
 }
 
 pub Bell is Json
@@ -39,11 +40,11 @@ pub fn Bell.is_true(self) -> Bool { Tone.all.all(tone => @cents(tone) == 0) }
 
 pub fn Bell.cut_count(self) -> Int { @depths.sum(depth => Int(depth)) }
 
-pub fn Bell.can_cut(self, ring: Ring) -> Bool { @depths[ring] < max_depth }
+pub fn Bell.can_cut(self, ring: Ring) -> Bool { not @is_hung and @depths[ring] < max_depth }
 
 // Takes one whole step from one ring. Returns false, and takes nothing, if it can't be cut.
 pub fn Bell.cut(edit self, ring: Ring) -> Bool {
-  claim result == (old @depths[ring] < max_depth)
+  claim result == (not old @is_hung and old @depths[ring] < max_depth)
   claim every other in 0..ring_count {
     @depths[other] == old @depths[other] + Int(result and other == ring)
   }
@@ -80,6 +81,29 @@ pub fn Bell.forecast(self, ring: Ring, tone: Tone) -> Int? {
 pub fn Bell.guess(self, tone: Tone) -> Ring? { @guesses[Int(tone)] }
 
 pub fn Bell.name(edit self, tone: Tone, ring: Ring?) -> Bool {
+  if @is_hung { return false }
   @guesses[Int(tone)] = ring
   true
+}
+
+pub fn Bell.unnamed_count(self) -> Int { @guesses.count(guess => guess is none) }
+
+pub fn Bell.is_finished(self) -> Bool { @is_sweet() and @unnamed_count() == 0 }
+
+pub fn Bell.hang(edit self) -> Bool {
+  if @is_hung { return false }
+  @is_hung = true
+  true
+}
+
+// The ring that really governs this tone, which is a secret until the bell is hung.
+pub fn Bell.answer(self, tone: Tone) -> Ring? {
+  claim (result is none) == not @is_hung
+
+  if @is_hung { @casting.governor(tone) } else { none }
+}
+
+// The steps of metal that were added to this ring, which are a secret until then too.
+pub fn Bell.spare(self, ring: Ring) -> Int? {
+  if @is_hung { @casting.spare[ring] } else { none }
 }

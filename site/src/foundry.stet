@@ -1,11 +1,13 @@
 // The page's state, and the things that the player can do to it.
 import storage
+import widgets/dialog
 import ./casting { Ring }
 import ./molds { Mold }
 import ./score { Wave }
 import ./sound
 import ./tones { Tone }
 import ./tower { Move, Tower }
+import ./wording
 
 const cutting_time = 450ms
 
@@ -22,15 +24,13 @@ pub var strikes = 0
 
 fn new_seed() -> Int { Random.below(1 << 40) }
 
-fn apply(move: Move) -> Bool {
-  mold = @bell.mold
-  @saved_tower.change(it => it.apply(mold, move))
-}
+fn apply(mold: Mold, move: Move) -> Bool { @saved_tower.change(it => it.apply(mold, move)) }
 
 pub fn choose_bell(mold: Mold) {
   cut.stop()
   @saved_mold.set(mold)
   @chosen_ring = 0
+  @strikes = 0
 }
 
 pub fn choose_ring(ring: Ring) { @chosen_ring = ring }
@@ -54,11 +54,51 @@ pub fn hear_alone(tone: Tone) { listen_to(score.alone(@bell, tone)) }
 pub action cut(ring: Ring) {
   skip if running for ring
 
-  if not apply(:cut(ring)) { return }
+  if not apply(@bell.mold, :cut(ring)) { return }
   sound.hush()
   sound.scrape(cutting_time)
   await sleep(cutting_time)
   strike()
 }
 
-pub fn name(tone: Tone, ring: Ring?) { _ = apply(:name(tone, ring)) }
+pub fn name(tone: Tone, ring: Ring?) { _ = apply(@bell.mold, :name(tone, ring)) }
+
+// Another window may change bells while a question is open, so this and `recast` note the mold
+// first.
+pub action hang() {
+  skip if running
+
+  mold = @bell.mold
+  if not @bell.is_finished() {
+    is_sure = await dialog.confirm(
+      "Hang {mold.label} as it is?",
+      detail: wording.unfinished_work(@bell),
+      accept: "Hang it anyway",
+      decline: "Keep working",
+    )
+    if not is_sure { return }
+  }
+
+  if not apply(mold, :hang) { return }
+  strike()
+  Window.focus("lathe")
+}
+
+pub action recast() {
+  skip if running
+
+  mold = @bell.mold
+  is_sure = await dialog.confirm(
+    "Melt {mold.label} down?",
+    detail: "Its notebook and any stars go with it. The new bell's rings will respond differently.",
+    accept: "Melt it down",
+    decline: "Keep it",
+    is_destructive: true,
+  )
+  if not is_sure { return }
+
+  seed = new_seed()
+  @saved_tower.change(it => it.recast(mold, seed))
+  choose_bell(mold)
+  strike()
+}

@@ -1,20 +1,40 @@
 // The bell, and the buttons that cut and strike it.
 import icons { Icon }
 import ./bell { Bell }
+import ./casting { Ring }
 import ./foundry
 import ./picture { Picture }
+import ./result { Result }
+import ./verdict { judge }
 
 pub view Lathe(bell: Bell) {
-  ring = foundry.chosen_ring
-
-  <section aria-label="The lathe">
+  <section id="lathe" aria-label="The lathe" tabindex="-1">
     <Picture bell={bell}/>
     <div class="controls">
-      <button class="primary" disabled={not bell.can_cut(ring)} on.click={foundry.cut(ring)}>
-        "Cut ring {ring + 1}"
-      </button>
+      if not bell.is_hung { <CutButton bell={bell} ring={foundry.chosen_ring}/> }
       <button on.click={foundry.strike()}><Icon name={icons.gavel}/>"Strike"</button>
       <button on.click={foundry.hear_in_tune()}><Icon name={icons.ear}/>"Hear it in tune"</button>
+
+      // This is far from where Cut will appear, so that a double click can't cut the next bell.
+      if bell.is_hung and foundry.tower.next_to_tune() is some(next) {
+        <button class="main primary" on.click={foundry.choose_bell(next)}>
+          "On to {next.label}"
+        </button>
+      }
+    </div>
+    <div class="remarks" role="status">
+      if judge(bell) is some(verdict) { <Result name={bell.mold.label} verdict={verdict}/> }
     </div>
   </section>
+}
+
+view CutButton(bell: Bell, ring: Ring) {
+  <button
+    class="main"
+    class.primary={not bell.is_finished()}
+    disabled={not bell.can_cut(ring)}
+    on.click={foundry.cut(ring)}
+  >
+    "Cut ring {ring + 1}"
+  </button>
 }

@@ -11,10 +11,13 @@ hgroup p { margin: 0; color: var(--ash); font-size: 0.78rem }
 .pages :global(tr:has(.ring[aria-pressed=true])) { background: #f0c2741f }
 
 .ring { display: flex; align-items: center; justify-content: start; gap: 0.4rem; width: 100%; height: 1.85rem; padding-left: 0.3rem; color: var(--ash); font-size: 0.8rem }
+.spare::before { content: "· " }
 .ring b { flex: none; width: 1.4rem; border-radius: 50%; background: var(--seam); color: var(--chalk); line-height: 1.4rem; text-align: center }
 .ring[aria-pressed=true] b { background: var(--brass); color: #241705 }
 
 .figure { display: inline-block; width: 3rem; min-height: 0; border: 2px solid transparent; border-radius: 52% 44% 55% 46%; color: var(--tone); font-variant-numeric: tabular-nums; line-height: 1.5rem; text-align: center }
+.figure:disabled { opacity: 1 }
+.figure.governor { background: color-mix(in srgb, var(--tone) 20%, transparent) }
 .figure.unmoved { color: #8d7f6c }
 .figure:where(:enabled:hover) { border-color: #6b5a48 }
 .figure[aria-pressed=true] { border-color: var(--tone); font-weight: 700 }
@@ -22,3 +25,5 @@ hgroup p { margin: 0; color: var(--ash); font-size: 0.78rem }
 .guesses { display: grid; grid-template-columns: var(--margin) repeat(5, minmax(0, 1fr)); place-items: center; padding-top: 0.5rem }
 .guesses > span { justify-self: start; padding-left: 0.3rem; font-size: 0.8rem; line-height: 1.1 }
 .guesses select { width: min(3.75rem, 94%); min-width: 0; padding-inline: 0.6rem 1.2rem; color: var(--tone); font-weight: 600 }
+.answer { color: var(--flat); font-size: 0.85rem; line-height: 2rem; white-space: nowrap }
+.answer.right { color: var(--sweet) }

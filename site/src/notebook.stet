@@ -34,7 +34,11 @@ pub view Notebook(bell: Bell) {
     <div class="guesses">
       <span>"Governing ring"</span>
       for tone in Tone.all {
-        <Guess bell={bell} tone={tone}/>
+        if bell.answer(tone) is some(answer) {
+          <Answer answer={answer} guess={bell.guess(tone)}/>
+        } else {
+          <Guess bell={bell} tone={tone}/>
+        }
       }
     </div>
   </div>
@@ -49,6 +53,7 @@ view RingButton(bell: Bell, ring: Ring) {
     <b>"{ring + 1}"</b>
     " "
     <span class="depth">{Int(bell.depths[ring]).with_noun("cut", "cuts")}</span>
+    if bell.spare(ring) is some(spare) { <span class="spare wide-only">"{spare} spare"</span> }
   </button>
 }
 
@@ -59,6 +64,8 @@ view Figure(bell: Bell, ring: Ring, tone: Tone) {
     <button
       class="plain figure tone-{tone.name}"
       class.unmoved={drop == 0}
+      class.governor={bell.answer(tone) == ring}
+      disabled={bell.is_hung}
       aria-label="Ring {ring + 1} lowers the {tone.name} by {drop}"
       aria-pressed={is_named}
       on.click={foundry.name(tone, if is_named { none } else { ring })}
@@ -82,4 +89,14 @@ view Guess(bell: Bell, tone: Tone) {
       <option value={number}>"{number}"</option>
     }
   </select>
+}
+
+view Answer(answer: Ring, guess: Ring?) {
+  <b class="answer" class.right={guess == answer}>
+    match guess {
+      some(ring) if ring == answer => "{answer + 1} ✓"
+      some(ring) => "{answer + 1}, not {ring + 1}"
+      none => "{answer + 1}"
+    }
+  </b>
 }

@@ -22,6 +22,14 @@
 .mallet { transform-origin: -239px 256px; rotate: -4deg }
 .mallet.struck { animation: rebound 0.6s ease-out }
 
+.whole { transform-origin: 0 -240px }
+.whole.sour { filter: saturate(0.35) }
+.whole.struck { animation: swing 3.5s ease-in-out }
+.moldings { fill: none; stroke: #3d260c99; stroke-width: 3 }
+.inscription { fill: #2b1a06; font: 22px var(--font-heading); text-anchor: middle }
+.inscription.title { font-size: 44px; font-variant: small-caps }
+
+@keyframes swing { 14% { rotate: 9deg } 38% { rotate: -6deg } 60% { rotate: 3deg } 81% { rotate: -1deg } }
 @keyframes ring-out { from { opacity: 1; stroke-width: 4; rotate: -24deg; scale: 0.93 } }
 @keyframes fly { from { opacity: 1 } to { opacity: 0.2; translate: -80px 0 } }
 @keyframes rebound { from { rotate: 14deg } 45% { rotate: -12deg } }

@@ -11,16 +11,46 @@ pub view Picture(bell: Bell) {
     for tone in Tone.all {
       <Halo tone={tone} cents={bell.cents(tone)}/>
     }
-    <g class="loops">
-      <path d="M -22 -200 C -34 -252 34 -252 22 -200"/>
-      <path d="M -54 -196 C -66 -236 -28 -242 -18 -226 M 54 -196 C 66 -236 28 -242 18 -226"/>
-    </g>
-    <Cutaway bell={bell}/>
-    <g class="mallet" class.struck={foundry.strikes > 0} key={foundry.strikes}>
-      <rect x="-243" y="140" width="8" height="116" rx="4" fill="#7a5634"/>
-      <rect x="-263" y="126" width="48" height="27" rx="7" fill="#c9b596"/>
-    </g>
+    if bell.is_hung {
+      <WholeBell bell={bell}/>
+    } else {
+      <Cutaway bell={bell}/>
+      <Mallet/>
+    }
   </svg>
+}
+
+view WholeBell(bell: Bell) {
+  <g
+    class="whole"
+    class.sour={not bell.is_sweet()}
+    class.struck={foundry.strikes > 0}
+    key={foundry.strikes}
+  >
+    <Loops/>
+    <circle cy="186" r="24" fill="#4a4038"/>
+    <path d={shapes.silhouette()} fill="url(#shaved)"/>
+    <path class="moldings" d={shapes.moldings()}/>
+    <text class="inscription title" y="-14">{bell.mold.label}</text>
+    <text class="inscription" y="22">
+      "{bell.mold.note} · {bell.cut_count().with_noun("cut", "cuts")}"
+    </text>
+  </g>
+  <rect x="-120" y="-256" width="240" height="30" rx="5" fill="#5b4026"/>
+}
+
+view Loops() {
+  <g class="loops">
+    <path d="M -22 -200 C -34 -252 34 -252 22 -200"/>
+    <path d="M -54 -196 C -66 -236 -28 -242 -18 -226 M 54 -196 C 66 -236 28 -242 18 -226"/>
+  </g>
+}
+
+view Mallet() {
+  <g class="mallet" class.struck={foundry.strikes > 0} key={foundry.strikes}>
+    <rect x="-243" y="140" width="8" height="116" rx="4" fill="#7a5634"/>
+    <rect x="-263" y="126" width="48" height="27" rx="7" fill="#c9b596"/>
+  </g>
 }
 
 view Halo(tone: Tone, cents: Int) {
@@ -36,6 +66,7 @@ view Halo(tone: Tone, cents: Int) {
 }
 
 view Cutaway(bell: Bell) {
+  <Loops/>
   <rect x="-82" y="-184" width="164" height="40" rx="16" fill="#1f150b"/>
   for ring in 0..ring_count {
     <Band ring={ring} depth={bell.depths[ring]}/>

@@ -45,6 +45,16 @@ pub fn silhouette() -> Text {
   "{outside()} A {point(radius, radius * tilt)} 0 0 1 {point(-radius, lip_y)} Z"
 }
 
+// The raised lines that run round the outside, at the shoulder and above the lip.
+pub fn moldings() -> Text {
+  arcs = [-142.0, -132.0, -104.0, 92.0, 102.0, 146.0].map(y => {
+    radius = outer_radius(y)
+    "M {point(radius, y)} A {point(radius, radius * tilt)} 0 0 1 {point(-radius, y)}"
+  })
+
+  arcs.join(" ")
+}
+
 // The face of the metal where the bell is sliced in half. Each cut makes a notch in it deeper.
 pub fn section(depths: [Depth; ring_count]) -> Text {
   var wall = List<(F64, F64)>()

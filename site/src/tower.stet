@@ -6,7 +6,7 @@ import ./molds { Mold }
 import ./tones { Tone }
 
 // Everything that the player can do to a bell, short of melting it down.
-pub type Move = cut(Ring) | name(tone: Tone, ring: Ring?)
+pub type Move = cut(Ring) | name(tone: Tone, ring: Ring?) | hang
 
 pub type Tower { pub readonly bells: List<Bell> }
   claim @bells.size == Mold.all.size
@@ -27,10 +27,22 @@ pub fn Tower.apply(edit self, mold: Mold, move: Move) -> Bool {
   claim every tone: Tone { @bell(mold).cents(tone) <= old @bell(mold).cents(tone) }
   claim every other: Mold { other == mold or @bell(other) == old @bell(other) }
   claim result or @bell(mold) == old @bell(mold)
+  claim if old @bell(mold).is_hung { not result }
 
   edit bell = @bells[Int(mold)]
   match move {
     :cut(ring) => bell.cut(ring)
     :name(tone, ring) => bell.name(tone, ring)
+    :hang => bell.hang()
   }
 }
+
+// Melts a bell down and casts another in its mold. That's no undo, since the rings are all new.
+pub fn Tower.recast(edit self, mold: Mold, seed: Int) {
+  claim every other: Mold { other == mold or @bell(other) == old @bell(other) }
+
+  @bells[Int(mold)] = Bell(mold, mold.cast(seed))
+}
+
+// The smallest bell that's still to be hung.
+pub fn Tower.next_to_tune(self) -> Mold? { @bells.first_where(bell => not bell.is_hung)?.mold }

@@ -1,0 +1,22 @@
+// The gauges and the notebook, and the buttons that end the work on a bell.
+import icons { Icon }
+import ./bell { Bell }
+import ./foundry
+import ./gauges { Gauges }
+import ./notebook { Notebook }
+
+pub view Desk(bell: Bell) {
+  <section class="desk" aria-label="The tuner's desk">
+    <Gauges bell={bell}/>
+    <Notebook bell={bell}/>
+    <footer>
+      <button class="ghost" on.click={foundry.recast()}><Icon name={icons.flame}/>"Recast"</button>
+      if not bell.is_hung {
+        <button class="end" class.primary={bell.is_finished()} on.click={foundry.hang()}>
+          <Icon name={icons.bell}/>
+          "Hang the bell"
+        </button>
+      }
+    </footer>
+  </section>
+}

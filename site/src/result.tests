@@ -1,0 +1,81 @@
+import test_tabs { BrowserTab, css, open_tab, wait }
+import ./samples { sample, trial_cuts, true_cuts }
+import ./speaker { Speaker }
+import ./tones { Tone }
+import ./visits { SilentSpeaker, choose_bell, cut_rings, open_with, readings }
+
+with test_tabs, Speaker = SilentSpeaker {}
+
+fn name_rings(tab: BrowserTab, numbers: [Int]) {
+  for i, number in numbers {
+    tab.type("The ring that governs the {Tone.all[i].name}", "{number}")
+  }
+}
+
+test "a bell that's cut true and rightly named wins three stars" {
+  tab = open_with(sample([]))
+  cut_rings(tab, true_cuts.reversed())
+  name_rings(tab, [4, 1, 3, 8, 6])
+  expect tab.count(css(".result, .answer, .governor, .spare, .stars")) == 0
+  tab.click("Hang the bell")
+  expect tab.is_visible("Wren rings dead true") and readings(tab) == "0 0 0 0 0"
+  expect tab.count(css(".won")) == 3 and tab.texts(css(".stars")) == ["★★★"]
+  expect tab.texts(css(".inscription")) == ["Wren", "B · 15 cuts"]
+  tab.click("On to Robin")
+  expect readings(tab) == "+52 +43 +47 +62 +51"
+}
+
+test "a sweet bell with two names swapped wins one star, and shows the answers" {
+  tab = open_with(sample(true_cuts + [2]))
+  name_rings(tab, [1, 4, 3, 8, 6])
+  tab.click("Hang the bell")
+  tab.reload()
+  expect tab.is_visible("Wren rings sweet") and tab.texts(css(".stars")) == ["★☆☆"]
+  expect tab.texts(css(".result li"))
+    == ["★ A sweet chord", "☆ 3 of 5 rings rightly named", "☆ Every tone at 0"]
+  expect tab.texts(css(".answer")) == ["4, not 1", "1, not 4", "3 ✓", "8 ✓", "6 ✓"]
+  expect tab.texts(css(".governor")) == ["−16", "−14", "−20", "−22", "−18"]
+  expect tab.texts(css(".spare"))[..3] == ["2 spare", "1 spare", "3 spare"]
+  expect tab.is_disabled("Ring 4 lowers the hum by 20")
+}
+
+test "hanging an unfinished bell asks first, and says what's unfinished" {
+  tab = open_with(sample([4, 4, 4]))
+  name_rings(tab, [4, 1])
+  tab.click("Hang the bell")
+  expect tab.has_text(css("dialog"), "It has 4 tones out of tune and 3 rings unnamed.")
+  tab.click("Keep working")
+  expect tab.is_visible("Cut ring 1")
+  tab.click("Hang the bell")
+  tab.click("Hang it anyway")
+  expect tab.is_visible("Wren rings sour") and not tab.is_visible("Cut ring 1")
+  expect tab.texts(css(".stars")) == ["☆☆☆"]
+}
+
+test "recasting asks first, and gives a different bell rather than the old one uncut" {
+  tab = open_with(sample(trial_cuts))
+  tab.click("Recast")
+  tab.click("Keep it")
+  expect readings(tab) == "+26 +20 +30 +39 +24"
+  tab.click("Recast")
+  tab.click("Melt it down")
+  second = readings(tab)
+  expect tab.count(css(".shaved")) == 0 and second != "+52 +43 +47 +62 +51"
+  tab.click("Recast")
+  tab.click("Melt it down")
+  expect readings(tab) != second
+}
+
+test "a yes doesn't melt a bell that another window has put on the lathe since" {
+  tab = open_with(sample(trial_cuts))
+  choose_bell(tab, "Robin")
+  other = open_tab("/")
+  tab.click("Recast")
+  choose_bell(other, "Wren")
+  wait(1s)
+  tab.click("Melt it down")
+  expect tab.texts(css("[aria-selected=true] .name")) == ["Robin"]
+  expect readings(tab) != "+52 +43 +47 +62 +51"
+  choose_bell(tab, "Wren")
+  expect readings(tab) == "+26 +20 +30 +39 +24"
+}
