@@ -21,7 +21,7 @@ body {
   background: radial-gradient(60rem 44rem at 26% 24rem, #33220f, transparent 70%) no-repeat var(--night);
 }
 
-h2 { margin: 0; color: var(--chalk); font-size: 1.25rem; font-weight: 500; line-height: 1.2 }
+h2 { margin: 0; color: var(--chalk); font: 500 1.35rem / 1.1 var(--font-heading) }
 
 /* A tone has one color, wherever it's shown. */
 .tone-hum { --tone: #b9a2ff }

@@ -40,6 +40,8 @@ pub fn Bell.is_true(self) -> Bool { Tone.all.all(tone => @cents(tone) == 0) }
 
 pub fn Bell.cut_count(self) -> Int { @depths.sum(depth => Int(depth)) }
 
+pub fn Bell.untried_count(self) -> Int { @depths.count(depth => depth == 0) }
+
 pub fn Bell.can_cut(self, ring: Ring) -> Bool { not @is_hung and @depths[ring] < max_depth }
 
 // Takes one whole step from one ring. Returns false, and takes nothing, if it can't be cut.

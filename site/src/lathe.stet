@@ -5,7 +5,9 @@ import ./casting { Ring }
 import ./foundry
 import ./picture { Picture }
 import ./result { Result }
+import ./stage { tones_at_risk }
 import ./verdict { judge }
+import ./wording
 
 pub view Lathe(bell: Bell) {
   <section id="lathe" aria-label="The lathe" tabindex="-1">
@@ -23,15 +25,22 @@ pub view Lathe(bell: Bell) {
       }
     </div>
     <div class="remarks" role="status">
-      if judge(bell) is some(verdict) { <Result name={bell.mold.label} verdict={verdict}/> }
+      if judge(bell) is some(verdict) {
+        <Result name={bell.mold.label} verdict={verdict}/>
+      } else {
+        <p>{wording.guidance(bell, foundry.chosen_ring)}</p>
+      }
     </div>
   </section>
 }
 
 view CutButton(bell: Bell, ring: Ring) {
+  is_risky = not tones_at_risk(bell, ring).is_empty()
+
   <button
     class="main"
-    class.primary={not bell.is_finished()}
+    class.primary={not is_risky and not bell.is_sweet()}
+    class.risky={is_risky}
     disabled={not bell.can_cut(ring)}
     on.click={foundry.cut(ring)}
   >

@@ -1,16 +1,9 @@
 import test_tabs { BrowserTab, css, open_tab, wait }
 import ./samples { sample, trial_cuts, true_cuts }
 import ./speaker { Speaker }
-import ./tones { Tone }
-import ./visits { SilentSpeaker, choose_bell, cut_rings, open_with, readings }
+import ./visits { SilentSpeaker, choose_bell, cut_rings, name_rings, open_with, readings }
 
 with test_tabs, Speaker = SilentSpeaker {}
-
-fn name_rings(tab: BrowserTab, numbers: [Int]) {
-  for i, number in numbers {
-    tab.type("The ring that governs the {Tone.all[i].name}", "{number}")
-  }
-}
 
 test "a bell that's cut true and rightly named wins three stars" {
   tab = open_with(sample([]))

@@ -6,6 +6,7 @@ import ./molds { Mold }
 import ./samples { sample }
 import ./score { Wave }
 import ./speaker { Speaker }
+import ./tones { Tone }
 
 pub data SilentSpeaker {}
 
@@ -30,6 +31,12 @@ pub fn cut_rings(tab: BrowserTab, numbers: [Int]) {
     tab.click("Choose ring {number}")
     tab.click("Cut ring {number}")
     wait(1s)
+  }
+}
+
+pub fn name_rings(tab: BrowserTab, numbers: [Int]) {
+  for i, number in numbers {
+    tab.type("The ring that governs the {Tone.all[i].name}", "{number}")
   }
 }
 

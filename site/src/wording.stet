@@ -1,5 +1,7 @@
 // The sentences that the page builds about a bell.
 import ./bell { Bell }
+import ./casting { Ring }
+import ./stage { stage }
 import ./tones { Tone }
 
 // Joins words as in "hum, prime and quint".
@@ -15,4 +17,34 @@ pub fn unfinished_work(bell: Bell) -> Text {
   if sour > 0 { faults.push("{sour.with_noun("tone", "tones")} out of tune") }
   if unnamed > 0 { faults.push("{unnamed.with_noun("ring", "rings")} unnamed") }
   "It has {listed(faults)}. Once it's hung, the cuts and the names are final."
+}
+
+// What the player should know or do next.
+pub fn guidance(bell: Bell, chosen: Ring) -> Text {
+  match stage(bell, chosen) {
+    :fresh => "{bell.mold.label} is fresh from the mold. Strike it to hear its five tones clash, "
+      + "then cut a ring and see which of them move."
+    :trying => "{bell.untried_count().with_noun("ring", "rings")} left to try. {trial_note(bell)}"
+    :tuning => "Now bring every tone down into the green. Each ring drags other tones with it, "
+      + "so leave room for the cuts to come."
+    :worn => "Ring {chosen + 1} is too thin to cut again."
+    :at_risk(tones) =>
+      "Careful! Another cut from ring {chosen + 1} would take the {names(tones)} flat for good."
+    :spoiled(tones) => "The {names(tones)} went flat, and no cut can raise a tone. "
+      + "Name the rings and hang it sour, or recast it."
+    :naming => "That's a sweet chord! Now name the ring that governs each tone, in the notebook."
+    :finished if bell.is_true() => "Every tone is dead true. Hang the bell!"
+    :finished => "The chord is sweet. Hang the bell."
+  }
+}
+
+fn names(tones: [Tone]) -> Text { listed(tones.map(tone => "{tone.name}")) }
+
+// A second cut from a ring may already have used up the room that a trial needs.
+fn trial_note(bell: Bell) -> Text {
+  if bell.depths.all(depth => depth <= 1) {
+    "One trial cut from each is safe, since the bell was cast with that much to spare."
+  } else {
+    "Trial cuts lower the tones too, so leave room for them."
+  }
 }

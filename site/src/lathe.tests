@@ -1,0 +1,47 @@
+import test_tabs { BrowserTab, css }
+import ./samples { sample, trial_cuts, true_cuts }
+import ./speaker { Speaker }
+import ./visits { SilentSpeaker, cut_rings, name_rings, open_with }
+
+with test_tabs, Speaker = SilentSpeaker {}
+
+fn says(tab: BrowserTab, words: Str) -> Bool { tab.has_text(css(".remarks"), words) }
+
+test "the page says what to do at each stage" {
+  tab = open_with(sample([]))
+  expect says(tab, "Wren is fresh from the mold")
+  cut_rings(tab, [1, 2, 3])
+  expect says(tab, "5 rings left to try.")
+  cut_rings(tab, trial_cuts[3..])
+  expect says(tab, "Now bring every tone down")
+  cut_rings(tab, [1, 3, 3, 4, 6, 8, 8])
+  expect says(tab, "Now name the ring")
+  name_rings(tab, [4, 1, 3, 8, 6])
+  expect says(tab, "Every tone is dead true.")
+  cut_rings(tab, [2])
+  expect says(tab, "The chord is sweet. Hang the bell.")
+}
+
+test "a cut that would go flat is warned of, and owned up to" {
+  tab = open_with(sample([1, 1, 4, 4, 4]))
+  tab.click("Choose ring 4")
+  expect says(tab, "Another cut from ring 4 would take the hum flat")
+  expect tab.count(css(".risky")) == 1
+  tab.click("Choose ring 5")
+  expect says(tab, "6 rings left to try.") and tab.count(css(".risky")) == 0
+  cut_rings(tab, [4, 1])
+  expect says(tab, "The hum and prime went flat")
+}
+
+test "trial cuts are called safe only while no ring has been cut twice" {
+  tab = open_with(sample([4]))
+  expect says(tab, "safe")
+  cut_rings(tab, [4])
+  expect not says(tab, "safe")
+}
+
+test "a ring with no cuts left says so" {
+  tab = open_with(sample([7; 8]))
+  tab.click("Choose ring 7")
+  expect says(tab, "Ring 7 is too thin to cut again.")
+}
