@@ -12,6 +12,9 @@ pub view Desk(bell: Bell) {
     <footer>
       <button class="ghost" on.click={foundry.recast()}><Icon name={icons.flame}/>"Recast"</button>
       if not bell.is_hung {
+        <button class="ghost" on.click={foundry.ask_founder()}>
+          <Icon name={icons.message_circle}/>"Ask the founder"
+        </button>
         <button class="end" class.primary={bell.is_finished()} on.click={foundry.hang()}>
           <Icon name={icons.bell}/>
           "Hang the bell"

@@ -1,7 +1,9 @@
 // The page's state, and the things that the player can do to it.
 import storage
 import widgets/dialog
+import ./bell { Bell }
 import ./casting { Ring }
+import ./founder { Advice }
 import ./molds { Mold }
 import ./score { Wave }
 import ./sound
@@ -22,6 +24,15 @@ pub var chosen_ring: Ring = 0
 // The picture starts its animation again whenever this goes up.
 pub var strikes = 0
 
+// Advice is kept with the bell that it was for, and is shown only until that changes.
+var consultation: (Bell, Advice)? = none
+
+pub live advice: Advice? = if @consultation is some((heard, said)) and heard == @bell {
+  said
+} else {
+  none
+}
+
 fn new_seed() -> Int { Random.below(1 << 40) }
 
 fn apply(mold: Mold, move: Move) -> Bool { @saved_tower.change(it => it.apply(mold, move)) }
@@ -29,11 +40,21 @@ fn apply(mold: Mold, move: Move) -> Bool { @saved_tower.change(it => it.apply(mo
 pub fn choose_bell(mold: Mold) {
   cut.stop()
   @saved_mold.set(mold)
-  @chosen_ring = 0
+  choose_ring(0)
   @strikes = 0
 }
 
-pub fn choose_ring(ring: Ring) { @chosen_ring = ring }
+pub fn choose_ring(ring: Ring) {
+  // The advice makes way for any warning about the other ring.
+  if ring != @chosen_ring { @consultation = none }
+  @chosen_ring = ring
+}
+
+pub fn ask_founder() {
+  said = founder.advise(@bell)
+  if said is :cut(ring) { choose_ring(ring) }
+  @consultation = (@bell, said)
+}
 
 // The last sound is damped first, since its old pitches would clash with the new ones.
 fn listen_to(waves: [Wave]) {

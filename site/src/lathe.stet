@@ -27,6 +27,8 @@ pub view Lathe(bell: Bell) {
     <div class="remarks" role="status">
       if judge(bell) is some(verdict) {
         <Result name={bell.mold.label} verdict={verdict}/>
+      } else if foundry.advice is some(advice) {
+        <p>{wording.founders_words(advice)}</p>
       } else {
         <p>{wording.guidance(bell, foundry.chosen_ring)}</p>
       }

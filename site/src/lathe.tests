@@ -1,7 +1,7 @@
 import test_tabs { BrowserTab, css }
 import ./samples { sample, trial_cuts, true_cuts }
 import ./speaker { Speaker }
-import ./visits { SilentSpeaker, cut_rings, name_rings, open_with }
+import ./visits { SilentSpeaker, cut_rings, name_rings, open_with, readings }
 
 with test_tabs, Speaker = SilentSpeaker {}
 
@@ -44,4 +44,23 @@ test "a ring with no cuts left says so" {
   tab = open_with(sample([7; 8]))
   tab.click("Choose ring 7")
   expect says(tab, "Ring 7 is too thin to cut again.")
+}
+
+test "the founder points to a ring without cutting it, and her words go once it's cut" {
+  // Only the nominal is sharp, by one cut from ring 6.
+  tab = open_with(sample(trial_cuts + [1, 3, 3, 4, 8, 8], mold: :bittern))
+  tab.click("Ask the founder")
+  expect says(tab, "Take a cut from ring 6.") and readings(tab) == "0 0 +2 0 +22"
+  tab.click("Cut ring 6")
+  expect not says(tab, "The founder listens.")
+  tab.click("Ask the founder")
+  expect says(tab, "The founder listens. “That's sweet already.")
+}
+
+test "the founder hears a dead end before any tone is flat" {
+  // The nominal can't fall further, and the tierce can only come down far enough by moving it.
+  tab = open_with(sample([2, 2, 2, 2, 2, 2, 2, 2, 6, 3], mold: :bittern))
+  expect readings(tab) == "+36 +43 +31 +62 −4"
+  tab.click("Ask the founder")
+  expect says(tab, "No cuts will sweeten this one now.")
 }

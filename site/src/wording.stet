@@ -1,6 +1,7 @@
 // The sentences that the page builds about a bell.
 import ./bell { Bell }
 import ./casting { Ring }
+import ./founder { Advice }
 import ./stage { stage }
 import ./tones { Tone }
 
@@ -47,4 +48,14 @@ fn trial_note(bell: Bell) -> Text {
   } else {
     "Trial cuts lower the tones too, so leave room for them."
   }
+}
+
+pub fn founders_words(advice: Advice) -> Text {
+  words = match advice {
+    :stop => "That's sweet already. You don't need me."
+    :cut(ring) => "There's a sweet chord in it yet. Take a cut from ring {ring + 1}."
+    :hopeless => "No cuts will sweeten this one now. Hang it sour, or recast it."
+  }
+
+  "The founder listens. “{words}”"
 }

@@ -1,0 +1,59 @@
+// The founder cast the bell, so she knows its rings, and can say if a sweet chord is still in it.
+import ./bell { Bell }
+import ./casting { Ring, max_depth, ring_count }
+import ./tones { Tone, tone_count }
+
+pub type Advice = stop | cut(Ring) | hopeless
+
+type Chord = [Int; tone_count]
+
+// What one cut from a ring does, and how many more it can take.
+data Reserve { drops: Chord, cuts_left: Int }
+
+pub fn advise(bell: Bell) -> Advice {
+  if bell.is_sweet() { return :stop }
+
+  reserves = List.filled_by(ring_count, ring => reserve(bell, ring))
+  route = find_route(chord(bell), reserves, bell.mold.tolerance) else return :hopeless
+  deepest = List.filled_by(ring_count, ring => ring).max_by(ring => route[ring])
+  :cut(deepest else panic("a bell has rings"))
+}
+
+fn chord(bell: Bell) -> Chord {
+  var cents = [0; tone_count]
+  for tone in Tone.all { cents[Int(tone)] = bell.cents(tone) }
+  cents
+}
+
+fn minus(take cents: Chord, drops: Chord) -> Chord {
+  for tone, drop in drops { cents[tone] -= drop }
+  cents
+}
+
+fn reserve(bell: Bell, ring: Ring) -> Reserve {
+  var imagined = copy bell
+  _ = imagined.cut(ring)
+  Reserve { drops: minus(chord(bell), chord(imagined)), cuts_left: max_depth - bell.depths[ring] }
+}
+
+// How many cuts to take from each of these rings to make the chord sweet, if any number will.
+fn find_route(take cents: Chord, reserves: [Reserve], tolerance: Int) -> List<Int>? {
+  if is_out_of_reach(cents, reserves, tolerance) { return none }
+  first = reserves.first() else return List<Int>()
+  for cuts in 0..=first.cuts_left {
+    if find_route(cents, reserves[1..], tolerance) is some(rest) { return [cuts] + rest }
+    cents = minus(cents, first.drops)
+  }
+
+  none
+}
+
+// Whether a tone is flat already, or would still be sharp if these rings were cut right down.
+fn is_out_of_reach(cents: Chord, reserves: [Reserve], tolerance: Int) -> Bool {
+  for tone, now in cents {
+    if now < -tolerance { return true }
+    if now - reserves.sum(ring => ring.cuts_left * ring.drops[tone]) > tolerance { return true }
+  }
+
+  false
+}
