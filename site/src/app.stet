@@ -2,7 +2,7 @@ import icons { Icon }
 import widgets/dialog
 import widgets/tabs
 import widgets/tooltips
-import ./beam { Beam }
+import ./beam { Beam, ChimeButton }
 import ./desk { Desk }
 import ./foundry
 import ./lathe { Lathe }
@@ -38,6 +38,7 @@ view Page() {
 
 view Tools() {
   <div class="tools">
+    <ChimeButton/>
     <button
       class="ghost icon"
       aria-label="Mute"

@@ -6,6 +6,10 @@ svg { flex: none; height: auto; fill: #7a5f3d; transform-origin: top }
 .bright { fill: var(--brass) }
 .stars { position: absolute; bottom: 1.2rem; color: var(--brass); font-size: 0.7rem; line-height: 1 }
 .name { margin-top: auto; font-size: 0.8rem; line-height: 1.2 }
+.rung { animation: swing 1.6s ease-out }
+.chime { min-width: 9.25rem }
+
+@keyframes swing { from { fill: #fff3d6 } 15% { rotate: 22deg } 42% { rotate: -13deg } 70% { rotate: 6deg } }
 
 @media (max-width: 56rem) {
   .beam { order: 1; width: 100% }

@@ -1,6 +1,8 @@
 // The tower's five bells in a row, as tabs that choose which one to work on.
+import icons { Icon }
 import widgets/tabs
 import ./bell { Bell }
+import ./chime
 import ./foundry
 import ./molds { Mold }
 import ./shapes
@@ -22,6 +24,8 @@ pub view Beam() {
 
 view SmallBell(bell: Bell) {
   <svg
+    key={chime.strokes.get(bell.mold) else 0}
+    class.rung={chime.strokes.has(bell.mold)}
     class.bright={bell.is_hung and bell.is_sweet()}
     viewBox="-215 -270 430 465"
     width={28 + 4 * Int(bell.mold)}
@@ -36,4 +40,11 @@ view SmallBell(bell: Bell) {
       "{"★".repeat(stars)}{"☆".repeat(3 - stars)}"
     </span>
   }
+}
+
+pub view ChimeButton() {
+  <button class="chime" on.click={chime.toggle()}>
+    <Icon name={icons.bell_ring}/>
+    if chime.ring.running { "Stop the chime" } else { "Ring the chime" }
+  </button>
 }

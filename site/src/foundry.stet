@@ -3,6 +3,7 @@ import storage
 import widgets/dialog
 import ./bell { Bell }
 import ./casting { Ring }
+import ./chime
 import ./founder { Advice }
 import ./molds { Mold }
 import ./score { Wave }
@@ -58,7 +59,7 @@ pub fn ask_founder() {
 
 // The last sound is damped first, since its old pitches would clash with the new ones.
 fn listen_to(waves: [Wave]) {
-  sound.hush()
+  chime.silence()
   sound.play(waves)
 }
 
@@ -76,7 +77,7 @@ pub action cut(ring: Ring) {
   skip if running for ring
 
   if not apply(@bell.mold, :cut(ring)) { return }
-  sound.hush()
+  chime.silence()
   sound.scrape(cutting_time)
   await sleep(cutting_time)
   strike()

@@ -4,7 +4,7 @@ import ./bell { Bell }
 import ./casting { Ring }
 import ./foundry
 import ./picture { Picture }
-import ./result { Result }
+import ./result { Finale, Result }
 import ./stage { tones_at_risk }
 import ./verdict { judge }
 import ./wording
@@ -27,6 +27,7 @@ pub view Lathe(bell: Bell) {
     <div class="remarks" role="status">
       if judge(bell) is some(verdict) {
         <Result name={bell.mold.label} verdict={verdict}/>
+        if foundry.tower.next_to_tune() is none { <Finale bells={foundry.tower.bells}/> }
       } else if foundry.advice is some(advice) {
         <p>{wording.founders_words(advice)}</p>
       } else {

@@ -9,4 +9,6 @@ li span { display: inline-block; font-size: 1.25rem }
 .won:nth-child(2) span { animation-delay: 0.5s }
 .won:nth-child(3) span { animation-delay: 0.8s }
 
+.finale { display: flex; flex-wrap: wrap; align-items: center; justify-content: center; gap: 0.5rem 1rem; margin: 0.4rem 0 0 }
+
 @keyframes land { from { opacity: 0; scale: 3; rotate: -70deg } }

@@ -1,5 +1,7 @@
-// The verdict on a hung bell.
-import ./verdict { Verdict }
+// The verdict on a hung bell, and on the whole tower.
+import ./bell { Bell }
+import ./chime
+import ./verdict { Verdict, judge }
 
 pub view Result(name: Str, verdict: Verdict) {
   sound = if verdict.is_true { "dead true" } else if verdict.is_sweet { "sweet" } else { "sour" }
@@ -14,6 +16,15 @@ pub view Result(name: Str, verdict: Verdict) {
       <Star is_won={verdict.is_true}>"Every tone at 0"</Star>
     </ul>
   </div>
+}
+
+pub view Finale(bells: [Bell]) {
+  stars = bells.filter_map(bell => judge(bell)).sum(verdict => verdict.stars())
+
+  <p class="finale">
+    <span>"All five bells are hung, with {stars} of 15 stars."</span>
+    <button class="primary" on.click={chime.ring()}>"Hear your tower"</button>
+  </p>
 }
 
 view Star(is_won: Bool, children: view()) {

@@ -72,3 +72,20 @@ test "a yes doesn't melt a bell that another window has put on the lathe since" 
   choose_bell(tab, "Wren")
   expect readings(tab) == "+26 +20 +30 +39 +24"
 }
+
+test "the tower's stars are added up once the last bell is hung" {
+  tab = open_with(sample(true_cuts, mold: :heron))
+  name_rings(tab, [4, 1, 3, 8, 6])
+  tab.click("Hang the bell")
+  for next in ["Wren", "Robin", "Curlew", "Bittern"] {
+    expect not tab.is_visible("Hear your tower")
+    tab.click("On to {next}")
+    if next == "Robin" { name_rings(tab, [4, 1, 3, 8, 6]) }
+    tab.click("Hang the bell")
+    tab.click("Hang it anyway")
+  }
+
+  expect tab.is_visible("All five bells are hung, with 4 of 15 stars.")
+  tab.click("Hear your tower")
+  expect tab.is_visible("Stop the chime")
+}
