@@ -5,6 +5,8 @@ import widgets/tooltips
 import ./beam { Beam, ChimeButton }
 import ./desk { Desk }
 import ./foundry
+import ./help { Help }
+import ./keys
 import ./lathe { Lathe }
 import ./sound
 import ./speaker { Speaker, WebSpeaker }
@@ -16,7 +18,7 @@ with Speaker = WebSpeaker {}
 claim before Tower.recast(_, _, _) { dialog.confirm returned true }
 
 view Page() {
-  <main class="foundry dark">
+  <main class="foundry dark" on.keydown={keys.press(event)}>
     <header>
       <hgroup>
         <h1>"Tuning the Fresh Bell"</h1>
@@ -39,6 +41,7 @@ view Page() {
 view Tools() {
   <div class="tools">
     <ChimeButton/>
+    <Help/>
     <button
       class="ghost icon"
       aria-label="Mute"

@@ -46,6 +46,7 @@ view CutButton(bell: Bell, ring: Ring) {
     class.risky={is_risky}
     disabled={not bell.can_cut(ring)}
     on.click={foundry.cut(ring)}
+    on.keydown.enter={if event.repeat { event.prevent_default() }}
   >
     "Cut ring {ring + 1}"
   </button>

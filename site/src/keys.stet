@@ -1,0 +1,42 @@
+// The keyboard's shortcuts.
+import widgets/shortcuts { Command }
+import ./casting { Ring, ring_count }
+import ./foundry
+
+type Order = choose(Ring) | cut | strike | hear_in_tune
+
+const ring_keys = List.filled_by(ring_count, ring => Command {
+  id: Order.choose(ring),
+  label: "Choose ring {ring + 1}",
+  keys: "{ring + 1}",
+})
+
+const tool_keys: List<Command<Order>> = [
+  Command { id: :cut, label: "Cut it", keys: "c" },
+  Command { id: :strike, label: "Strike", keys: "s" },
+  Command { id: :hear_in_tune, label: "Hear it in tune", keys: "t" },
+]
+
+var listener = shortcuts.Listener()
+
+pub fn press(event: KeyEvent) {
+  // A key that's held down mustn't grind a ring away.
+  if event.repeat { return }
+
+  order = @listener.press(event, ring_keys + tool_keys) else return
+  match order {
+    :choose(ring) => foundry.choose_ring(ring)
+    :cut => foundry.cut(foundry.chosen_ring)
+    :strike => foundry.strike()
+    :hear_in_tune => foundry.hear_in_tune()
+  }
+}
+
+pub view KeyList() {
+  <p class="row" style.column-gap="1.25rem">
+    <span><kbd>"1"</kbd>" to "<kbd>"8"</kbd>" Choose a ring"</span>
+    for command in tool_keys key command.label {
+      <span><shortcuts.KeyCaps keys={command.keys}/>" {command.label}"</span>
+    }
+  </p>
+}

@@ -1,0 +1,43 @@
+import test_tabs { wait }
+import ./samples { sample }
+import ./speaker { Speaker }
+import ./visits { SilentSpeaker, open_with, readings }
+
+with test_tabs, Speaker = SilentSpeaker {}
+
+test "the keys choose, cut and strike" {
+  tab = open_with(sample([]))
+  tab.press("8")
+  tab.press("c")
+  wait(1s)
+  expect readings(tab) == "+49 +43 +47 +44 +51"
+  tab.press("s")
+  tab.press("t")
+  expect Speaker.play.calls.map(call => call.args.waves[2].hertz.to_fixed(0))
+    == ["506", "506", "494"]
+}
+
+test "holding the key takes one cut" {
+  tab = open_with(sample([]))
+  tab.focus("Cut ring 1")
+  held = each("c", "enter")
+  tab.key_down(held)
+  wait(1s)
+  tab.key_repeat(held)
+  expect readings(tab) == "+52 +27 +47 +59 +51"
+}
+
+test "no cut is taken while copying, reading the rules or after hanging" {
+  tab = open_with(sample([]))
+  tab.press("ctrl+c")
+  tab.click("How to play")
+  expect tab.is_visible("Name the rings.")
+  tab.press("c")
+  tab.click("To the lathe")
+  tab.click("Hang the bell")
+  tab.press("c")
+  tab.click("Hang it anyway")
+  tab.press("c")
+  wait(1s)
+  expect readings(tab) == "+52 +43 +47 +62 +51"
+}
