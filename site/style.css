@@ -22,6 +22,7 @@ body {
 }
 
 h2 { margin: 0; color: var(--chalk); font: 500 1.35rem / 1.1 var(--font-heading) }
+dialog h2 { margin-bottom: 1.25rem }
 
 /* A tone has one color, wherever it's shown. */
 .tone-hum { --tone: #b9a2ff }

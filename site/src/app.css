@@ -2,14 +2,22 @@
 
 header { display: flex; flex-wrap: wrap; align-items: center; justify-content: space-between; gap: 0.75rem 1.5rem; margin-bottom: 1rem }
 h1 { margin: 0; color: var(--brass); font-size: 2rem; font-weight: 500; line-height: 1.15 }
-hgroup { flex: 1 }
+hgroup { flex: 1 1 17rem }
 .tools { display: flex; gap: 0.25rem }
 hgroup p { margin: 0; color: var(--ash) }
 
 .bench { display: grid; grid-template-columns: minmax(0, 1fr) minmax(0, 1fr); gap: 1rem 2.5rem; align-items: start }
 
+@media (max-height: 50rem) {
+  .foundry { padding-block: 0.4rem }
+  header { margin-bottom: 0.4rem }
+}
+
 @media (max-width: 56rem) {
   .foundry { padding: 0.75rem }
+  header { justify-content: center; gap: 0.5rem; margin-bottom: 0.5rem }
+  hgroup { flex-basis: 100%; text-align: center }
   h1 { font-size: 1.6rem }
+  .tools { flex-wrap: wrap; justify-content: center }
   .bench { grid-template-columns: minmax(0, 1fr) }
 }

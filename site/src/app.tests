@@ -1,5 +1,6 @@
 import test_tabs { css, open_tab, wait }
-import ./visits { choose_bell }
+import ./samples { sample, trial_cuts }
+import ./visits { choose_bell, open_with }
 
 with test_tabs
 
@@ -51,4 +52,12 @@ test "a damaged save gives fresh bells" {
   tab.reload()
   tab.click("Cut ring 1")
   expect tab.texts(css(".shaved")) == ["1"]
+}
+
+test "the page fits a phone, with Cut in reach of the notebook" {
+  tab = open_with(sample(trial_cuts))
+  tab.resize(each(320, 390), 720)
+  expect not tab.overflows_horizontally(css("html"))
+  tab.click("8 1 cut")
+  expect 600.0 < tab.bounding_box("Cut ring 8").y < 680.0
 }

@@ -10,13 +10,15 @@ pub view Desk(bell: Bell) {
     <Gauges bell={bell}/>
     <Notebook bell={bell}/>
     <footer>
-      <button class="ghost" on.click={foundry.recast()}><Icon name={icons.flame}/>"Recast"</button>
+      <button class="ghost" on.click={foundry.recast()}>
+        <Icon class="wide-only" name={icons.flame}/>"Recast"
+      </button>
       if not bell.is_hung {
         <button class="ghost" on.click={foundry.ask_founder()}>
-          <Icon name={icons.message_circle}/>"Ask the founder"
+          <Icon class="wide-only" name={icons.message_circle}/>"Ask the founder"
         </button>
         <button class="end" class.primary={bell.is_finished()} on.click={foundry.hang()}>
-          <Icon name={icons.bell}/>
+          <Icon class="wide-only" name={icons.bell}/>
           "Hang the bell"
         </button>
       }

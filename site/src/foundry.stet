@@ -103,7 +103,10 @@ pub action hang() {
 
   if not apply(mold, :hang) { return }
   strike()
-  Window.focus("lathe")
+
+  // The button that was pressed has gone, and on a phone the bell is scrolled out of sight.
+  Window.focus("console")
+  Window.scroll_into_view("picture")
 }
 
 pub action recast() {

@@ -10,31 +10,41 @@ import ./verdict { judge }
 import ./wording
 
 pub view Lathe(bell: Bell) {
-  <section id="lathe" aria-label="The lathe" tabindex="-1">
+  <section aria-label="The lathe">
     <Picture bell={bell}/>
-    <div class="controls">
-      if not bell.is_hung { <CutButton bell={bell} ring={foundry.chosen_ring}/> }
-      <button on.click={foundry.strike()}><Icon name={icons.gavel}/>"Strike"</button>
-      <button on.click={foundry.hear_in_tune()}><Icon name={icons.ear}/>"Hear it in tune"</button>
-
-      // This is far from where Cut will appear, so that a double click can't cut the next bell.
-      if bell.is_hung and foundry.tower.next_to_tune() is some(next) {
-        <button class="main primary" on.click={foundry.choose_bell(next)}>
-          "On to {next.label}"
-        </button>
-      }
-    </div>
-    <div class="remarks" role="status">
-      if judge(bell) is some(verdict) {
-        <Result name={bell.mold.label} verdict={verdict}/>
-        if foundry.tower.next_to_tune() is none { <Finale bells={foundry.tower.bells}/> }
-      } else if foundry.advice is some(advice) {
-        <p>{wording.founders_words(advice)}</p>
-      } else {
-        <p>{wording.guidance(bell, foundry.chosen_ring)}</p>
-      }
+    <div id="console" class="console" class.at-work={not bell.is_hung} tabindex="-1">
+      <Controls bell={bell}/>
+      <Remarks bell={bell}/>
     </div>
   </section>
+}
+
+view Controls(bell: Bell) {
+  <div class="controls">
+    if not bell.is_hung { <CutButton bell={bell} ring={foundry.chosen_ring}/> }
+    <button on.click={foundry.strike()}><Icon name={icons.gavel}/>"Strike"</button>
+    <button on.click={foundry.hear_in_tune()}><Icon name={icons.ear}/>"Hear it in tune"</button>
+
+    // This is far from where Cut will appear, so that a double click can't cut the next bell.
+    if bell.is_hung and foundry.tower.next_to_tune() is some(next) {
+      <button class="main primary" on.click={foundry.choose_bell(next)}>
+        "On to {next.label}"
+      </button>
+    }
+  </div>
+}
+
+view Remarks(bell: Bell) {
+  <div class="remarks" role="status">
+    if judge(bell) is some(verdict) {
+      <Result name={bell.mold.label} verdict={verdict}/>
+      if foundry.tower.next_to_tune() is none { <Finale bells={foundry.tower.bells}/> }
+    } else if foundry.advice is some(advice) {
+      <p>{wording.founders_words(advice)}</p>
+    } else {
+      <p>{wording.guidance(bell, foundry.chosen_ring)}</p>
+    }
+  </div>
 }
 
 view CutButton(bell: Bell, ring: Ring) {

@@ -6,7 +6,7 @@ import ./shapes
 import ./tones { Tone }
 
 pub view Picture(bell: Bell) {
-  <svg class="picture" viewBox="-310 -300 620 600" role="group" aria-label="The bell">
+  <svg id="picture" class="picture" viewBox="-310 -300 620 600" role="group" aria-label="The bell">
     <Metals/>
     for tone in Tone.all {
       <Halo tone={tone} cents={bell.cents(tone)}/>
