@@ -17,7 +17,7 @@
 .is-sweet :is(.cents, .tuning) { color: var(--sweet) }
 .is-flat :is(.cents, .tuning) { color: var(--flat) }
 
-.track { position: relative; width: 1.5rem; height: clamp(5.5rem, 55dvh - 18rem, 15rem); margin: 0.5rem 0; border-radius: 0.3rem; background: #0d0a08 }
+.track { position: relative; width: 1.5rem; height: clamp(5.5rem, 55dvh - 19.5rem, 15rem); margin: 0.5rem 0; border-radius: 0.3rem; background: #0d0a08 }
 .track > div { position: absolute; inset-inline: 0; transition: bottom 0.7s ease-in-out, top 0.2s }
 .target { background: #8fdca440; border-block: 1px solid #8fdca488 }
 .trail { background: linear-gradient(transparent, var(--tone)); opacity: 0.55 }

@@ -104,11 +104,7 @@ view Cutter(ring: Ring, depth: Depth) {
     if foundry.cut.running_for(ring) {
       for i in 0..12 {
         <g transform="rotate({i * 11 - 88})">
-          <path
-            class="shaving"
-            style.animation-delay="{i * 67 % 200}ms"
-            d="M 0 0 c -6 -8 -14 0 -8 4 s 6 -6 0 -6"
-          />
+          <path class="shaving" style.animation-delay="{i * 67 % 200}ms" d="M 0 0 q -7 -7 -15 -1"/>
         </g>
       }
     }
