@@ -1,6 +1,7 @@
 import test_tabs { css, open_tab, wait }
 import ./samples { sample, trial_cuts }
-import ./visits { choose_bell, open_with }
+import ./speaker { Speaker }
+import ./visits { SilentSpeaker, choose_bell, cut_rings, open_with, readings }
 
 with test_tabs
 
@@ -60,4 +61,17 @@ test "the page fits a phone, with Cut in reach of the notebook" {
   expect not tab.overflows_horizontally(css("html"))
   tab.click("8 1 cut")
   expect 600.0 < tab.bounding_box("Cut ring 8").y < 680.0
+}
+
+test "the game goes on when the browser won't save it" {
+  tab = open_with(sample([]))
+  tab.set_storage_full(true)
+  cut_rings(tab, [4, 4])
+  expect readings(tab) == "+12 +35 +47 +62 +51"
+}
+
+test "random play never breaks the page" with Speaker = SilentSpeaker {} {
+  set_time_limit(120s)
+  tab = open_with(sample(each(List<Int>(), trial_cuts)))
+  tab.run_random_steps(80)
 }

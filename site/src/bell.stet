@@ -36,7 +36,11 @@ pub fn Bell.is_sweet(self) -> Bool {
   Tone.all.all(tone => @tuning(tone) == :sweet)
 }
 
-pub fn Bell.is_true(self) -> Bool { Tone.all.all(tone => @cents(tone) == 0) }
+pub fn Bell.is_true(self) -> Bool {
+  claim result == every tone: Tone { @cents(tone) == 0 }
+
+  Tone.all.all(tone => @cents(tone) == 0)
+}
 
 pub fn Bell.cut_count(self) -> Int { @depths.sum(depth => Int(depth)) }
 

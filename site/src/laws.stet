@@ -72,3 +72,15 @@ pub proof fn the_gauges_are_right(bell: Bell, ring: Ring, tone: Tone) {
   claim after.last_move(tone) == bell.cents(tone) - after.cents(tone)
   claim if bell.depths[ring] > 0 { bell.forecast(ring, tone) == some(after.cents(tone)) }
 }
+
+// A player who circles the largest figure in a full column is never marked wrong.
+pub proof fn the_largest_figure_is_the_answer(bell: Bell, tone: Tone, circled: Ring) {
+  require bell.is_hung
+  require every ring in 0..ring_count {
+    bell.measured(ring, tone) is some(drop)
+      and bell.measured(circled, tone) is some(most)
+      and drop <= most
+  }
+
+  claim bell.answer(tone) == some(circled)
+}
