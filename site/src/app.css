@@ -1,12 +1,31 @@
-.foundry { max-width: 80rem; margin: 0 auto; padding: 1rem 2rem 1.25rem; color: inherit; background: none }
+.foundry {
+  max-width: 80rem;
+  margin: 0 auto;
+  padding: 1rem 2rem 1.25rem;
+  color: inherit;
+  background: none;
+}
 
-header { display: flex; flex-wrap: wrap; align-items: center; justify-content: space-between; gap: 0.75rem 1.5rem; margin-bottom: 1rem }
+header {
+  display: flex;
+  flex-wrap: wrap;
+  align-items: center;
+  justify-content: space-between;
+  gap: 0.75rem 1.5rem;
+  margin-bottom: 1rem;
+}
+
 h1 { margin: 0; color: var(--brass); font-size: 2rem; font-weight: 500; line-height: 1.15 }
 hgroup { flex: 1 1 17rem }
 .tools { display: flex; gap: 0.25rem }
 hgroup p { margin: 0; color: var(--ash) }
 
-.bench { display: grid; grid-template-columns: minmax(0, 1fr) minmax(0, 1fr); gap: 1rem 2.5rem; align-items: start }
+.bench {
+  display: grid;
+  grid-template-columns: minmax(0, 1fr) minmax(0, 1fr);
+  gap: 1rem 2.5rem;
+  align-items: start;
+}
 
 @media (max-height: 50rem) {
   .foundry { padding-block: 0.4rem }

@@ -1,7 +1,21 @@
 /* The margin is the column to the left of the five tones' columns. */
-.desk { --margin: 8.5rem; padding: 0.75rem 1.1rem; border: 1px solid var(--seam); border-radius: 0.9rem; background: var(--bench) }
+.desk {
+  --margin: 8.5rem;
+  padding: 0.75rem 1.1rem;
+  border: 1px solid var(--seam);
+  border-radius: 0.9rem;
+  background: var(--bench);
+}
 
-footer { display: flex; flex-wrap: wrap; gap: 0.25rem; margin-top: 0.6rem; padding-top: 0.6rem; border-top: 1px solid var(--seam) }
+footer {
+  display: flex;
+  flex-wrap: wrap;
+  gap: 0.25rem;
+  margin-top: 0.6rem;
+  padding-top: 0.6rem;
+  border-top: 1px solid var(--seam);
+}
+
 .end { margin-left: auto }
 
 @media (max-width: 56rem) {

@@ -1,29 +1,82 @@
 .gauges { display: grid; grid-template-columns: var(--margin) repeat(5, minmax(0, 1fr)) }
 
-.legend { display: flex; flex-direction: column; padding-bottom: 3.5rem; color: var(--ash); font-size: 0.78rem }
+.legend {
+  display: flex;
+  flex-direction: column;
+  padding-bottom: 3.5rem;
+  color: var(--ash);
+  font-size: 0.78rem;
+}
+
 .legend p { margin: 0 }
 .legend ul { margin: auto 0 0; padding: 0; list-style: none }
 .legend li { margin: 0; white-space: nowrap }
-.legend li::before { content: ""; display: inline-block; width: 1rem; margin-right: 0.4rem; vertical-align: middle }
+
+.legend li::before {
+  content: "";
+  display: inline-block;
+  width: 1rem;
+  margin-right: 0.4rem;
+  vertical-align: middle;
+}
+
 .now::before { border-top: 3px solid var(--chalk) }
 .next::before { border-top: 2px dotted var(--chalk) }
 .goal::before { height: 0.6rem; background: #8fdca455 }
 
-.gauge { display: grid; justify-items: center; font-variant-numeric: tabular-nums; line-height: 1.2 }
-.tone { display: flex; align-items: center; gap: 0.25rem; min-height: 1.5rem; color: var(--tone); font-weight: 600 }
+.gauge {
+  display: grid;
+  justify-items: center;
+  font-variant-numeric: tabular-nums;
+  line-height: 1.2;
+}
+
+.tone {
+  display: flex;
+  align-items: center;
+  gap: 0.25rem;
+  min-height: 1.5rem;
+  color: var(--tone);
+  font-weight: 600;
+}
+
 .cents { font-size: 1.3rem }
 .tuning, .moved { min-height: 0.95rem; color: var(--ash); font-size: 0.78rem }
 .moved { color: var(--tone) }
 .is-sweet :is(.cents, .tuning) { color: var(--sweet) }
 .is-flat :is(.cents, .tuning) { color: var(--flat) }
 
-.track { position: relative; width: 1.5rem; height: clamp(5.5rem, 55dvh - 19.5rem, 15rem); margin: 0.5rem 0; border-radius: 0.3rem; background: #0d0a08 }
+.track {
+  position: relative;
+  width: 1.5rem;
+  height: clamp(5.5rem, 55dvh - 19.5rem, 15rem);
+  margin: 0.5rem 0;
+  border-radius: 0.3rem;
+  background: #0d0a08;
+}
+
 .track > div { position: absolute; inset-inline: 0; transition: bottom 0.7s ease-in-out, top 0.2s }
 .target { background: #8fdca440; border-block: 1px solid #8fdca488 }
 .trail { background: linear-gradient(transparent, var(--tone)); opacity: 0.55 }
-.needle { height: 4px; margin: -2px -5px; border-radius: 2px; background: var(--tone); box-shadow: 0 0 10px var(--tone) }
+
+.needle {
+  height: 4px;
+  margin: -2px -5px;
+  border-radius: 2px;
+  background: var(--tone);
+  box-shadow: 0 0 10px var(--tone);
+}
+
 .forecast { margin-bottom: -1px; border-top: 2px dotted }
-.forecast small { position: absolute; top: -0.55rem; left: calc(100% + 6px); color: inherit; font-size: 0.72rem }
+
+.forecast small {
+  position: absolute;
+  top: -0.55rem;
+  left: calc(100% + 6px);
+  color: inherit;
+  font-size: 0.72rem;
+}
+
 .too-far { color: var(--flat); font-weight: 700 }
 
 @media (max-width: 56rem) {

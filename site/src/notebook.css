@@ -1,32 +1,99 @@
 /* The lines close up in a short window, so that the whole desk is in view. */
 .notebook { --line: clamp(1.6rem, 5dvh - 0.55rem, 2.3rem) }
 
-hgroup { display: flex; flex-wrap: wrap; align-items: baseline; justify-content: space-between; gap: 0 1rem; margin-top: 0.4rem; padding-top: 0.5rem; border-top: 1px solid var(--seam) }
+hgroup {
+  display: flex;
+  flex-wrap: wrap;
+  align-items: baseline;
+  justify-content: space-between;
+  gap: 0 1rem;
+  margin-top: 0.4rem;
+  padding-top: 0.5rem;
+  border-top: 1px solid var(--seam);
+}
+
 hgroup p { margin: 0; color: var(--ash); font-size: 0.78rem }
 
 /* The columns line up under the gauges. */
 .pages { overflow: visible; border: 0; background: none }
 .pages :global(table) { width: 100%; min-width: 0; table-layout: fixed }
-.pages :global(:is(th, td)) { position: static; height: var(--line); padding: 0; border-color: #2a221b; background: none; box-shadow: none; text-align: center }
+
+.pages :global(:is(th, td)) {
+  position: static;
+  height: var(--line);
+  padding: 0;
+  border-color: #2a221b;
+  background: none;
+  box-shadow: none;
+  text-align: center;
+}
+
 .pages :global(th) { height: 1.6rem; color: var(--ash); font-size: 0.75rem }
 .pages :global(th:first-child) { width: var(--margin); padding-left: 0.3rem; text-align: left }
 .pages :global(tr) { height: auto; background: none; box-shadow: none }
 .pages :global(tr:has(.ring[aria-pressed=true])) { background: #f0c2741f }
 
-.ring { display: flex; align-items: center; justify-content: start; gap: 0.4rem; width: 100%; height: calc(var(--line) - 2px); min-height: 0; padding-left: 0.3rem; color: var(--ash); font-size: 0.8rem }
+.ring {
+  display: flex;
+  align-items: center;
+  justify-content: start;
+  gap: 0.4rem;
+  width: 100%;
+  height: calc(var(--line) - 2px);
+  min-height: 0;
+  padding-left: 0.3rem;
+  color: var(--ash);
+  font-size: 0.8rem;
+}
+
 .spare::before { content: "· " }
-.ring b { flex: none; width: 1.4rem; border-radius: 50%; background: var(--seam); color: var(--chalk); line-height: 1.4rem; text-align: center }
+
+.ring b {
+  flex: none;
+  width: 1.4rem;
+  border-radius: 50%;
+  background: var(--seam);
+  color: var(--chalk);
+  line-height: 1.4rem;
+  text-align: center;
+}
+
 .ring[aria-pressed=true] b { background: var(--brass); color: #241705 }
 
-.figure { display: inline-block; width: 3rem; min-height: 0; border: 2px solid transparent; border-radius: 52% 44% 55% 46%; color: var(--tone); font-variant-numeric: tabular-nums; line-height: calc(var(--line) - 7px); text-align: center }
+.figure {
+  display: inline-block;
+  width: 3rem;
+  min-height: 0;
+  border: 2px solid transparent;
+  border-radius: 52% 44% 55% 46%;
+  color: var(--tone);
+  font-variant-numeric: tabular-nums;
+  line-height: calc(var(--line) - 7px);
+  text-align: center;
+}
+
 .figure:disabled { opacity: 1 }
 .figure.governor { background: color-mix(in srgb, var(--tone) 20%, transparent) }
 .figure.unmoved { color: #8d7f6c }
 .figure:where(:enabled:hover) { border-color: #6b5a48 }
 .figure[aria-pressed=true] { border-color: var(--tone); font-weight: 700 }
 
-.guesses { display: grid; grid-template-columns: var(--margin) repeat(5, minmax(0, 1fr)); place-items: center; padding-top: 0.5rem }
+.guesses {
+  display: grid;
+  grid-template-columns: var(--margin) repeat(5, minmax(0, 1fr));
+  place-items: center;
+  padding-top: 0.5rem;
+}
+
 .guesses > span { justify-self: start; padding-left: 0.3rem; font-size: 0.8rem; line-height: 1.1 }
-.guesses select { width: min(3.75rem, 94%); min-width: 0; padding-inline: 0.6rem 1.2rem; color: var(--tone); font-weight: 600 }
+
+.guesses select {
+  width: min(3.75rem, 94%);
+  min-width: 0;
+  padding-inline: 0.6rem 1.2rem;
+  color: var(--tone);
+  font-weight: 600;
+}
+
 .answer { color: var(--flat); font-size: 0.85rem; line-height: 2rem; white-space: nowrap }
 .answer.right { color: var(--sweet) }
