@@ -64,3 +64,11 @@ test "the founder hears a dead end before any tone is flat" {
   tab.click("Ask the founder")
   expect says(tab, "No cuts will sweeten this one now.")
 }
+
+test "the founder's words don't hide a warning about another ring" {
+  tab = open_with(sample(trial_cuts + [4]))
+  tab.click("Ask the founder")
+  expect says(tab, "The founder listens.")
+  tab.click("Choose ring 4")
+  expect says(tab, "Another cut from ring 4 would take the hum flat")
+}

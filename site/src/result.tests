@@ -14,6 +14,7 @@ test "a bell that's cut true and rightly named wins three stars" {
   expect tab.is_visible("Wren rings dead true") and readings(tab) == "0 0 0 0 0"
   expect tab.count(css(".won")) == 3 and tab.texts(css(".stars")) == ["★★★"]
   expect tab.texts(css(".inscription")) == ["Wren", "B · 15 cuts"]
+  expect tab.texts(css(".bright + .name")) == ["Wren"] and tab.count(css(".sour")) == 0
   tab.click("On to Robin")
   expect readings(tab) == "+52 +43 +47 +62 +51"
 }
@@ -43,6 +44,7 @@ test "hanging an unfinished bell asks first, and says what's unfinished" {
   tab.click("Hang it anyway")
   expect tab.is_visible("Wren rings sour") and not tab.is_visible("Cut ring 1")
   expect tab.texts(css(".stars")) == ["☆☆☆"]
+  expect tab.count(css(".bright")) == 0 and tab.count(css(".sour")) == 1
 }
 
 test "recasting asks first, and gives a different bell rather than the old one uncut" {

@@ -53,3 +53,11 @@ test "a muted page stays silent, even after a reload" {
   tab.click("Strike")
   expect Speaker.play.calls.size == 1
 }
+
+test "a ringing bell is damped by the next sound, and by Mute" {
+  tab = open_with(sample([]))
+  tab.click("Strike")
+  earlier = Speaker.hush.calls.size
+  tab.click(each("Hear it in tune", "Cut ring 1", "Mute"))
+  expect Speaker.hush.calls.size == earlier + 1
+}
