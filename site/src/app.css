@@ -22,7 +22,7 @@ hgroup p { margin: 0; color: var(--ash) }
 
 .bench {
   display: grid;
-  grid-template-columns: minmax(0, 1fr) minmax(0, 1fr);
+  grid-template-columns: minmax(0, 1fr) minmax(30rem, 1fr);
   gap: 1rem 2.5rem;
   align-items: start;
 }
@@ -30,6 +30,11 @@ hgroup p { margin: 0; color: var(--ash) }
 @media (max-height: 50rem) {
   .foundry { padding-block: 0.4rem }
   header { margin-bottom: 0.4rem }
+}
+
+@media (max-width: 68rem) {
+  .foundry { padding-inline: 1rem }
+  header, .bench { column-gap: 1rem }
 }
 
 @media (max-width: 56rem) {

@@ -79,6 +79,10 @@
 
 .too-far { color: var(--flat); font-weight: 700 }
 
+@media (max-width: 76rem) {
+  .tone :global(svg) { display: none }
+}
+
 @media (max-width: 56rem) {
   .tone { font-size: 0.8rem }
   .track { width: 1rem; height: 6.5rem }

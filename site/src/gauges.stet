@@ -37,7 +37,7 @@ view Gauge(bell: Bell, tone: Tone) {
       on.click={foundry.hear_alone(tone)}
     >
       {tone.label}
-      <Icon class="wide-only" name={icons.volume_1}/>
+      <Icon name={icons.volume_1}/>
     </button>
     <Track bell={bell} tone={tone}/>
     <strong class="cents">{signed(bell.cents(tone))}</strong>
