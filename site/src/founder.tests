@@ -1,9 +1,46 @@
 import random
 import ./molds { Mold }
-import ./samples { sample, true_cuts }
+import ./samples { sample, sample_casting, trial_cuts, true_cuts }
 
 expect advise(sample(true_cuts)) == :stop
 expect advise(sample([4, 4, 4, 4])) == :hopeless
+
+// Takes each cut that she names, and gives the rings' numbers as the page shows them.
+fn follow(edit bell: Bell) -> List<Int> {
+  var numbers = List<Int>()
+  while advise(bell) is :cut(ring) {
+    expect bell.cut(ring)
+    numbers.push(ring + 1)
+  }
+
+  numbers
+}
+
+test "after the trials, she names just the seven cuts that put every tone at 0" {
+  var bell = sample(trial_cuts)
+  expect chord(bell) == [26, 20, 30, 39, 24]
+  expect follow(edit bell).sorted() == [1, 3, 3, 4, 6, 8, 8]
+  expect chord(bell) == [0, 0, 0, 0, 0]
+}
+
+test "she lets one ring make up for another that has lost more than its added metal" {
+  // Ring 7 has two added steps, and the same figures as ring 5.
+  var twins = sample_casting
+  twins.spare[6] = 2
+  for edit response in twins.responses { response.pulls[6] = response.pulls[4] }
+
+  var bell = sample(trial_cuts + [5], casting: twins)
+  expect chord(bell) == [26, 20, 30, 39, 24]
+  expect follow(edit bell).sorted() == [1, 3, 3, 4, 6, 8, 8]
+  expect chord(bell) == [0, 0, 0, 0, 0]
+}
+
+test "she still sweetens a bell that can't reach 0" {
+  var bell = sample(trial_cuts + [5, 1, 3, 3, 4, 8, 8], mold: :bittern)
+  expect chord(bell) == [0, -3, 1, 0, 22]
+  expect follow(edit bell)[0] is 2 | 6 | 7
+  expect bell.is_sweet()
+}
 
 test "following the founder makes any fresh bell sweet" (mold: Mold, seed: Int) {
   var bell = Bell(mold, mold.cast(seed))

@@ -1,4 +1,4 @@
-import test_tabs { BrowserTab, css }
+import test_tabs { BrowserTab, css, wait }
 import ./samples { sample, trial_cuts, true_cuts }
 import ./speaker { Speaker }
 import ./visits { SilentSpeaker, cut_rings, name_rings, open_with, readings }
@@ -55,6 +55,37 @@ test "the founder points to a ring without cutting it, and her words go once it'
   expect not says(tab, "The founder listens.")
   tab.click("Ask the founder")
   expect says(tab, "The founder listens. “That's sweet already.")
+}
+
+test "asking the founder again gives the same ring, and takes no metal" {
+  tab = open_with(sample(trial_cuts))
+  tab.click("Ask the founder")
+  expect [1, 3, 4, 6, 8].any(number => says(tab, "Take a cut from ring {number}."))
+  words = tab.texts(css(".remarks"))
+  tab.click("Ask the founder")
+  expect tab.texts(css(".remarks")) == words and readings(tab) == "+26 +20 +30 +39 +24"
+}
+
+test "following the founder after the trials wins three stars" {
+  tab = open_with(sample(trial_cuts))
+  for _ in 0..7 {
+    tab.click("Ask the founder")
+    expect says(tab, "Take a cut from ring")
+    tab.click(css(".controls .main"))
+    wait(1s)
+  }
+
+  tab.click("Ask the founder")
+  expect says(tab, "That's sweet already.") and readings(tab) == "0 0 0 0 0"
+  name_rings(tab, [4, 1, 3, 8, 6])
+  tab.click("Hang the bell")
+  expect tab.texts(css(".stars")) == ["★★★"]
+}
+
+test "the founder gives up on a bell with a flat tone" {
+  tab = open_with(sample([4, 4, 4, 4]))
+  tab.click("Ask the founder")
+  expect says(tab, "No cuts will sweeten this one now.") and readings(tab) == "−28 +27 +47 +62 +51"
 }
 
 test "the founder hears a dead end before any tone is flat" {

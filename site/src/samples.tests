@@ -29,8 +29,8 @@ pub const trial_cuts: List<Int> = [1, 2, 3, 4, 5, 6, 7, 8]
 pub const true_cuts: List<Int> = trial_cuts + [1, 3, 3, 4, 6, 8, 8]
 
 // The sample bell after cuts from the rings with these numbers.
-pub fn sample(numbers: [Int], mold: Mold = :wren) -> Bell {
-  var bell = Bell(mold, sample_casting)
+pub fn sample(numbers: [Int], mold: Mold = :wren, casting: Casting = sample_casting) -> Bell {
+  var bell = Bell(mold, casting)
   for number in numbers { _ = bell.cut(number - 1) }
   bell
 }
