@@ -49,24 +49,43 @@ test "following the founder makes any fresh bell sweet" (mold: Mold, seed: Int) 
 }
 
 // Tries every way to go on cutting, by really cutting.
-fn can_be_sweet(bell: Bell, first_ring: Int) -> Bool {
-  if bell.is_sweet() { return true }
-  if Tone.all.any(tone => bell.tuning(tone) == :flat) { return false }
+fn can_end_within(bell: Bell, cents: Int, first_ring: Int = 0) -> Bool {
+  if Tone.all.all(tone => bell.cents(tone).abs() <= cents) { return true }
+  if Tone.all.any(tone => bell.cents(tone) < -cents) { return false }
   for ring in first_ring..8 {
     var next = copy bell
-    if next.cut(ring) and can_be_sweet(next, ring) { return true }
+    if next.cut(ring) and can_end_within(next, cents, first_ring: ring) { return true }
   }
 
   false
 }
 
-test "she gives up on just the bells that no cuts can save" (mold: Mold, seed: Int) {
-  // Each ring is cut to within a step or two of true, where the answer is hardest to call.
+fn can_be_sweet(bell: Bell) -> Bool { can_end_within(bell, bell.mold.tolerance) }
+
+fn can_be_true(bell: Bell) -> Bool { can_end_within(bell, 0) }
+
+// Each ring is cut to within a step or two of true, where the answer is hardest to call.
+fn nearly_tuned(mold: Mold, seed: Int, may_overcut: Bool) -> Bell {
   made = mold.cast(seed)
   var bell = Bell(mold, made), rng = random.new(seed)
   for ring, spare in made.spare {
-    for _ in 0..spare + rng.between(-2, 1) { _ = bell.cut(ring) }
+    for _ in 0..spare + rng.between(-2, Int(may_overcut)) { _ = bell.cut(ring) }
   }
 
-  expect (advise(bell) != :hopeless) == can_be_sweet(bell, 0)
+  bell
+}
+
+test "she gives up on just the bells that no cuts can save" (mold: Mold, seed: Int) {
+  bell = nearly_tuned(mold, seed, may_overcut: true)
+  expect (advise(bell) != :hopeless) == can_be_sweet(bell)
+}
+
+test "no cut that she names puts a star out of reach" (mold: Mold, seed: Int, may_overcut: Bool) {
+  var bell = nearly_tuned(mold, seed, may_overcut)
+  could_be_true = can_be_true(bell)
+  while advise(bell) is :cut(ring) {
+    expect bell.cut(ring)
+    expect can_be_sweet(bell)
+    expect can_be_true(bell) == could_be_true
+  }
 }
