@@ -14,7 +14,11 @@ pub fn advise(bell: Bell) -> Advice {
   if bell.is_sweet() { return :stop }
 
   reserves = List.filled_by(ring_count, ring => reserve(bell, ring))
-  route = find_route(chord(bell), reserves, bell.mold.tolerance) else return :hopeless
+
+  // A route that's only sweet may take metal that a true one needs, so it's the second choice.
+  route = find_route(chord(bell), reserves, 0)
+    else find_route(chord(bell), reserves, bell.mold.tolerance)
+    else return :hopeless
   deepest = List.filled_by(ring_count, ring => ring).max_by(ring => route[ring])
   :cut(deepest else panic("a bell has rings"))
 }
@@ -36,7 +40,7 @@ fn reserve(bell: Bell, ring: Ring) -> Reserve {
   Reserve { drops: minus(chord(bell), chord(imagined)), cuts_left: max_depth - bell.depths[ring] }
 }
 
-// How many cuts to take from each of these rings to make the chord sweet, if any number will.
+// How many cuts from each of these rings bring every tone within the tolerance, if any number will.
 fn find_route(take cents: Chord, reserves: [Reserve], tolerance: Int) -> List<Int>? {
   if is_out_of_reach(cents, reserves, tolerance) { return none }
   first = reserves.first() else return List<Int>()
