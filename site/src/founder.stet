@@ -52,12 +52,26 @@ fn find_route(take cents: Chord, reserves: [Reserve], tolerance: Int) -> List<In
   none
 }
 
-// Whether a tone is flat already, or would still be sharp if these rings were cut right down.
+// Whether a tone is flat already, or would still be sharp if each ring took all its safe cuts.
 fn is_out_of_reach(cents: Chord, reserves: [Reserve], tolerance: Int) -> Bool {
-  for tone, now in cents {
-    if now < -tolerance { return true }
-    if now - reserves.sum(ring => ring.cuts_left * ring.drops[tone]) > tolerance { return true }
+  if cents.any(now => now < -tolerance) { return true }
+
+  var lowest = cents
+  for ring in reserves {
+    cuts = ring.safe_cuts(cents, tolerance)
+    for tone, drop in ring.drops { lowest[tone] -= cuts * drop }
   }
 
-  false
+  lowest.any(now => now > tolerance)
+}
+
+// The most cuts that this ring alone can take before a tone goes flat. Counting just those, and not
+// all that are left, is what keeps the search quick.
+fn Reserve.safe_cuts(self, cents: Chord, tolerance: Int) -> Int {
+  var cuts = @cuts_left
+  for tone, drop in @drops {
+    if drop > 0 { cuts = min(cuts, (cents[tone] + tolerance) / drop) }
+  }
+
+  cuts
 }

@@ -42,10 +42,10 @@ test "she still sweetens a bell that can't reach 0" {
   expect bell.is_sweet()
 }
 
-test "following the founder makes any fresh bell sweet" (mold: Mold, seed: Int) {
+test "following her sweetens any fresh bell, and leaves 0 in reach" (mold: Mold, seed: Int) {
   var bell = Bell(mold, mold.cast(seed))
-  while advise(bell) is :cut(ring) { expect bell.cut(ring) }
-  expect bell.is_sweet()
+  _ = follow(edit bell)
+  expect bell.is_sweet() and can_be_true(bell)
 }
 
 // Tries every way to go on cutting, by really cutting.
