@@ -43,3 +43,11 @@ pub fn name_rings(tab: BrowserTab, numbers: [Int]) {
 pub fn choose_bell(tab: BrowserTab, name: Str) { tab.click(css(".name", text: name)) }
 
 pub fn readings(tab: BrowserTab) -> Text { tab.texts(css(".cents")).join(" ") }
+
+// Visits each bell in turn, without making a move.
+pub fn tower_readings(tab: BrowserTab) -> List<Text> {
+  Mold.all.map(mold => {
+    choose_bell(tab, mold.label)
+    readings(tab)
+  })
+}
