@@ -1,4 +1,4 @@
-import test_tabs { BrowserTab, css, open_tab }
+import test_tabs { BrowserTab, css, open_blank_tab, open_tab }
 import ./samples { sample, trial_cuts }
 import ./speaker { Speaker }
 import ./visits { SilentSpeaker, cut_rings, open_with, readings, tower_readings }
@@ -7,6 +7,14 @@ with test_tabs, Speaker = SilentSpeaker {}
 
 fn numbers(figures: [Text]) -> List<Int> {
   figures.map(figure => figure.replace("−", "-").to_int() else panic("a figure is a number"))
+}
+
+fn cents(tab: BrowserTab) -> List<Int> { numbers(tab.texts(css(".cents"))) }
+
+// These readings, less ring 1's figures in the notebook.
+fn less_first_ring(tab: BrowserTab, before: [Int]) -> List<Int> {
+  figures = numbers(tab.texts(css(".figure"))[..5])
+  List.filled_by(5, tone => before[tone] + figures[tone])
 }
 
 test "the first five bells outlast a reload, though no move was made" {
@@ -18,15 +26,12 @@ test "the first five bells outlast a reload, though no move was made" {
 
 test "a second window on a first visit shows the same Wren, and cuts that one" {
   first = open_tab("/")
-  fresh = numbers(first.texts(css(".cents")))
+  fresh = cents(first)
   second = open_tab("/")
   expect readings(second) == readings(first)
 
   cut_rings(second, [1])
-  for tab in [first, second] {
-    drops = numbers(tab.texts(css(".figure"))[..5])
-    expect numbers(tab.texts(css(".cents"))) == List.filled_by(5, tone => fresh[tone] + drops[tone])
-  }
+  for tab in [first, second] { expect cents(tab) == less_first_ring(tab, fresh) }
 }
 
 test "opening a window leaves a saved tower alone" {
@@ -36,5 +41,54 @@ test "opening a window leaves a saved tower alone" {
   for tab in [first, second] {
     expect readings(tab) == "+26 +20 +30 +39 +24"
     expect tab.texts(css(".depth")) == List.filled(8, "1 cut")
+  }
+}
+
+// The ways for a browser to have no tower that can be read.
+table Loss | text: Str? {
+  missing  | none
+  garbled  | "nonsense"
+  emptied  | `{"bells":[]}`
+}
+
+type Step = open_window | reload | choose(Mold) | cut | ask | decline_recast | lose_save(Loss)
+
+// Each step has a number, which picks the window that it's taken in.
+type Visit = List<(u8, Step)> where it.size <= 8
+
+test "a bell that's been shown changes only by a cut, in every window" (start: Loss, visit: Visit) {
+  set_time_limit(120s)
+  first = open_blank_tab()
+  first.store(:local, "tower", start.text)
+  first.visit("/")
+  var tabs: List<BrowserTab> = [first]
+  var expected = Mold.all.map(mold => {
+    visits.choose_bell(first, mold.label)
+    cents(first)
+  })
+
+  var on_lathe = Int(Mold.bittern)
+  for (number, step) in visit {
+    tab = tabs[number % tabs.size]
+    match step {
+      :open_window => tabs.push(open_tab("/"))
+      :reload => tab.reload()
+      :choose(mold) => {
+        visits.choose_bell(tab, mold.label)
+        on_lathe = Int(mold)
+      }
+      :cut => {
+        cut_rings(tab, [1])
+        expected[on_lathe] = less_first_ring(tab, expected[on_lathe])
+      }
+      :ask => tab.click("Ask the founder")
+      :decline_recast => {
+        tab.click("Recast")
+        tab.click("Keep it")
+      }
+      :lose_save(loss) => tab.store(:local, "tower", loss.text)
+    }
+
+    for open in tabs { expect cents(open) == expected[on_lathe] }
   }
 }
