@@ -14,8 +14,9 @@ import ./wording
 
 const cutting_time = 450ms
 
-var first_tower = Tower(new_seed())
-live saved_tower = storage.slot("tower", @first_tower)
+// This stands in while the browser has no tower that can be read.
+var shown_tower = Tower(new_seed())
+live saved_tower = storage.slot("tower", @shown_tower)
 live saved_mold = storage.slot("mold", Mold.wren)
 
 pub live tower = @saved_tower.value
@@ -32,6 +33,26 @@ pub live advice: Advice? = if @consultation is some((heard, said)) and heard == 
   said
 } else {
   none
+}
+
+// Bells are the player's once they're shown, so they're saved without waiting for a move, and again
+// if the save is lost.
+task keep_tower {
+  restart on @saved_tower.found, @saved_tower.is_unreadable
+
+  @shown_tower = @tower
+
+  // Another window may have saved a tower since this one looked.
+  @saved_tower.read_again()
+  if @saved_tower.is_unreadable { set_damaged_save_aside() }
+  if @saved_tower.found is none { @saved_tower.set(@shown_tower) }
+}
+
+// A slot won't save its stand-in over text that it can't read. This moves the text to where the
+// slot would put it at the first move.
+fn set_damaged_save_aside() {
+  is_copied = Storage.set(:local, "tower.unread", Storage.get(:local, "tower"))
+  if is_copied { _ = Storage.set(:local, "tower", none) }
 }
 
 fn new_seed() -> Int { Random.below(1 << 40) }

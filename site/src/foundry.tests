@@ -1,3 +1,4 @@
+import json
 import test_tabs { BrowserTab, css, open_blank_tab, open_tab }
 import ./samples { sample, trial_cuts }
 import ./speaker { Speaker }
@@ -42,6 +43,65 @@ test "opening a window leaves a saved tower alone" {
     expect readings(tab) == "+26 +20 +30 +39 +24"
     expect tab.texts(css(".depth")) == List.filled(8, "1 cut")
   }
+}
+
+test "opening the page doesn't even rewrite a saved tower" {
+  bells = Mold.all.map(mold => sample(trial_cuts, mold: mold))
+  saved = "\{ \"bells\": {json.encode(bells)} }"
+  tab = open_blank_tab()
+  tab.store(:local, "tower", saved)
+  tab.visit("/")
+  expect readings(tab) == "+26 +20 +30 +39 +24"
+  expect tab.stored(:local, "tower") == saved
+}
+
+test "the bells that replace a damaged save are kept, and so is its text" {
+  tab = open_blank_tab()
+  tab.store(:local, "tower", "nonsense")
+  tab.visit("/")
+  shown = tower_readings(tab)
+  tab.reload()
+  expect tower_readings(tab) == shown
+  expect tab.stored(:local, "tower.unread") == "nonsense"
+}
+
+test "an open window keeps its bells and their cuts when the save is lost" {
+  tab = open_with(sample(trial_cuts))
+  tab.store(:local, "tower", Loss.all[each(0..3)].text)
+  expect readings(tab) == "+26 +20 +30 +39 +24"
+  tab.reload()
+  expect readings(tab) == "+26 +20 +30 +39 +24"
+}
+
+test "a first visit goes on with the same bells when the browser won't save them" {
+  tab = open_blank_tab()
+  tab.set_storage_full(true)
+  tab.visit("/")
+  fresh = cents(tab)
+  cut_rings(tab, [1, 1])
+  expect cents(tab) == less_first_ring(tab, less_first_ring(tab, fresh))
+  expect tab.stored(:local, "tower") is none
+
+  // Once there's room, the next move saves it all.
+  twice_cut = cents(tab)
+  tab.set_storage_full(false)
+  cut_rings(tab, [1])
+  tab.reload()
+  expect cents(tab) == less_first_ring(tab, twice_cut)
+}
+
+test "a window that couldn't save keeps its own bells, once another has saved different ones" {
+  first = open_blank_tab()
+  first.set_storage_full(true)
+  first.visit("/")
+  unsaved = cents(first)
+  first.set_storage_full(false)
+  second = open_tab("/")
+  saved = cents(second)
+
+  cut_rings(first, [1])
+  second.reload()
+  expect cents(first) == less_first_ring(first, unsaved) and cents(second) == saved
 }
 
 // The ways for a browser to have no tower that can be read.
