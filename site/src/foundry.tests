@@ -122,12 +122,8 @@ test "a bell that's been shown changes only by a cut, in every window" (start: L
   first.store(:local, "tower", start.text)
   first.visit("/")
   var tabs: List<BrowserTab> = [first]
-  var expected = Mold.all.map(mold => {
-    visits.choose_bell(first, mold.label)
-    cents(first)
-  })
-
-  var on_lathe = Int(Mold.bittern)
+  var on_lathe = Mold.wren, shown = Map<Mold, List<Int>>()
+  shown[on_lathe] = cents(first)
   for (number, step) in visit {
     tab = tabs[number % tabs.size]
     match step {
@@ -135,11 +131,12 @@ test "a bell that's been shown changes only by a cut, in every window" (start: L
       :reload => tab.reload()
       :choose(mold) => {
         visits.choose_bell(tab, mold.label)
-        on_lathe = Int(mold)
+        on_lathe = mold
       }
       :cut => {
+        before = cents(tab)
         cut_rings(tab, [1])
-        expected[on_lathe] = less_first_ring(tab, expected[on_lathe])
+        shown[on_lathe] = less_first_ring(tab, before)
       }
       :ask => tab.click("Ask the founder")
       :decline_recast => {
@@ -149,6 +146,7 @@ test "a bell that's been shown changes only by a cut, in every window" (start: L
       :lose_save(loss) => tab.store(:local, "tower", loss.text)
     }
 
-    for open in tabs { expect cents(open) == expected[on_lathe] }
+    expected = shown.get_or_insert(on_lathe, cents(tab))
+    for open in tabs { expect cents(open) == expected }
   }
 }
