@@ -42,6 +42,23 @@ pub fn Bell.is_true(self) -> Bool {
   Tone.all.all(tone => @cents(tone) == 0)
 }
 
+// For proofs alone, which may know a ring's figures before it's been cut.
+pub spec fn Bell.drop(self, ring: Ring, tone: Tone) -> Int { @casting.drop(ring, tone) }
+
+pub spec fn Bell.cents_at(self, depths: [Depth; ring_count], tone: Tone) -> Int {
+  @casting.sharpness(depths, tone)
+}
+
+// Whether cutting on to these depths would leave every tone within this many cents of true.
+pub spec fn Bell.ends_within(self, depths: [Depth; ring_count], margin: Int) -> Bool {
+  (every ring in 0..ring_count { depths[ring] >= @depths[ring] })
+    and (every tone: Tone { -margin <= @cents_at(depths, tone) <= margin })
+}
+
+pub spec fn Bell.can_end_within(self, margin: Int) -> Bool {
+  any depths: [Depth; ring_count] { @ends_within(depths, margin) }
+}
+
 pub fn Bell.cut_count(self) -> Int { @depths.sum(depth => Int(depth)) }
 
 pub fn Bell.untried_count(self) -> Int { @depths.count(depth => depth == 0) }

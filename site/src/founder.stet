@@ -1,52 +1,91 @@
-// The founder cast the bell, so she knows its rings, and can say if a sweet chord is still in it.
+// The founder cast the bell, so she knows its rings, and can say how to get the best from it.
 import ./bell { Bell }
-import ./casting { Ring, max_depth, ring_count }
+import ./casting { Depth, Ring, max_depth, ring_count }
+import ./laws { after_cut }
 import ./tones { Tone, tone_count }
+
+part proofs/founder
 
 pub type Advice = stop | cut(Ring) | hopeless
 
 type Chord = [Int; tone_count]
 
 // What one cut from a ring does, and how many more it can take.
-data Reserve { drops: Chord, cuts_left: Int }
+type Reserve { drops: Chord, cuts_left: Int }
+  claim every tone in 0..tone_count { @drops[tone] >= 0 }
 
 pub fn advise(bell: Bell) -> Advice {
+  claim (result == :stop) == bell.is_sweet()
+  claim bell.is_hung or (result == :hopeless) == not bell.can_end_within(bell.mold.tolerance)
+
+  // Her cut never costs a star that could still have been won.
+  claim if not bell.is_hung and result is :cut(ring) {
+    bell.can_cut(ring)
+      and after_cut(bell, ring).can_end_within(bell.mold.tolerance)
+      and if bell.can_end_within(0) { after_cut(bell, ring).can_end_within(0) }
+  }
+
+  proof a_sweet_bell_can_end_sweet(bell)
   if bell.is_sweet() { return :stop }
 
-  reserves = List.filled_by(ring_count, ring => reserve(bell, ring))
-
   // A route that's only sweet may take metal that a true one needs, so it's the second choice.
-  route = find_route(chord(bell), reserves, 0)
-    else find_route(chord(bell), reserves, bell.mold.tolerance)
-    else return :hopeless
+  route = plan(bell, 0) else plan(bell, bell.mold.tolerance) else return :hopeless
   deepest = List.filled_by(ring_count, ring => ring).max_by(ring => route[ring])
-  :cut(deepest else panic("a bell has rings"))
+    else panic("a bell has rings")
+  proof deepest_cut_keeps_the_goal(bell, route, deepest, 0)
+  proof deepest_cut_keeps_the_goal(bell, route, deepest, bell.mold.tolerance)
+  :cut(deepest)
+}
+
+fn plan(bell: Bell, tolerance: Int) -> List<Int>? {
+  claim if not bell.is_hung and result is some(route) { leads_within(bell, route, tolerance) }
+  claim if not bell.is_hung and result is none { not bell.can_end_within(tolerance) }
+
+  reserves = List.filled_by(ring_count, ring => reserve(bell, ring))
+  proof routes_are_cuts(bell, chord(bell), reserves, tolerance)
+  find_route(chord(bell), reserves, tolerance)
 }
 
 fn chord(bell: Bell) -> Chord {
+  claim every tone: Tone { result[Int(tone)] == bell.cents(tone) }
+
   var cents = [0; tone_count]
   for tone in Tone.all { cents[Int(tone)] = bell.cents(tone) }
   cents
 }
 
-fn minus(take cents: Chord, drops: Chord) -> Chord {
-  for tone, drop in drops { cents[tone] -= drop }
+fn minus(take cents: Chord, drops: Chord, times: Int = 1) -> Chord {
+  claim every tone in 0..tone_count { result[tone] == (old cents)[tone] - times * drops[tone] }
+
+  for tone, drop in drops { cents[tone] -= times * drop }
   cents
 }
 
 fn reserve(bell: Bell, ring: Ring) -> Reserve {
+  claim is_reserve_of(result, bell, ring)
+
   var imagined = copy bell
   _ = imagined.cut(ring)
   Reserve { drops: minus(chord(bell), chord(imagined)), cuts_left: max_depth - bell.depths[ring] }
 }
 
 // How many cuts from each of these rings bring every tone within the tolerance, if any number will.
-fn find_route(take cents: Chord, reserves: [Reserve], tolerance: Int) -> List<Int>? {
+fn find_route(cents: Chord, reserves: [Reserve], tolerance: Int) -> List<Int>? {
+  claim if result is some(route) { is_route(route, cents, reserves, tolerance) }
+  claim if result is none { has_no_route(cents, reserves, tolerance) }
+
   if is_out_of_reach(cents, reserves, tolerance) { return none }
   first = reserves.first() else return List<Int>()
   for cuts in 0..=first.cuts_left {
-    if find_route(cents, reserves[1..], tolerance) is some(rest) { return [cuts] + rest }
-    cents = minus(cents, first.drops)
+    invariant needs_at_least(cuts, cents, reserves, tolerance)
+
+    lowered = minus(cents, first.drops, times: cuts)
+    if find_route(lowered, reserves[1..], tolerance) is some(rest) {
+      proof first_ring_splits_off([cuts] + rest, cents, lowered, reserves, tolerance)
+      return [cuts] + rest
+    }
+
+    proof needs_one_more(cuts, cents, lowered, reserves, tolerance)
   }
 
   none
@@ -54,12 +93,20 @@ fn find_route(take cents: Chord, reserves: [Reserve], tolerance: Int) -> List<In
 
 // Whether a tone is flat already, or would still be sharp if each ring took all its safe cuts.
 fn is_out_of_reach(cents: Chord, reserves: [Reserve], tolerance: Int) -> Bool {
+  claim if result { has_no_route(cents, reserves, tolerance) }
+  claim if reserves.is_empty() and not result { is_route([], cents, reserves, tolerance) }
+
+  proof no_route_starts_flat(cents, reserves, tolerance)
   if cents.any(now => now < -tolerance) { return true }
 
   var lowest = cents
-  for ring in reserves {
+  for i, ring in reserves {
+    invariant is_floor(lowest, i, cents, reserves, tolerance)
+
     cuts = ring.safe_cuts(cents, tolerance)
-    for tone, drop in ring.drops { lowest[tone] -= cuts * drop }
+    spec before = lowest
+    lowest = minus(lowest, ring.drops, times: cuts)
+    proof floor_sinks(before, lowest, i, cuts, cents, reserves, tolerance)
   }
 
   lowest.any(now => now > tolerance)
@@ -68,6 +115,10 @@ fn is_out_of_reach(cents: Chord, reserves: [Reserve], tolerance: Int) -> Bool {
 // The most cuts that this ring alone can take before a tone goes flat. Counting just those, and not
 // all that are left, is what keeps the search quick.
 fn Reserve.safe_cuts(self, cents: Chord, tolerance: Int) -> Int {
+  claim every count in 0..=@cuts_left {
+    if is_safe(self, count, cents, tolerance) { count <= result }
+  }
+
   var cuts = @cuts_left
   for tone, drop in @drops {
     if drop > 0 { cuts = min(cuts, (cents[tone] + tolerance) / drop) }

@@ -47,7 +47,7 @@ pub proof fn trial_cuts_are_safe(mold: Mold, casting: Casting, trials: [Ring], t
   claim after_cuts(mold, casting, trials).cents(tone) >= 0
 }
 
-fn after_cut(take bell: Bell, ring: Ring) -> Bell {
+pub fn after_cut(take bell: Bell, ring: Ring) -> Bell {
   _ = bell.cut(ring)
   bell
 }
