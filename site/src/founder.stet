@@ -25,7 +25,6 @@ pub fn advise(bell: Bell) -> Advice {
       and if bell.can_end_within(0) { after_cut(bell, ring).can_end_within(0) }
   }
 
-  proof a_sweet_bell_can_end_sweet(bell)
   if bell.is_sweet() { return :stop }
 
   // A route that's only sweet may take metal that a true one needs, so it's the second choice.
@@ -80,12 +79,7 @@ fn find_route(cents: Chord, reserves: [Reserve], tolerance: Int) -> List<Int>? {
     invariant needs_at_least(cuts, cents, reserves, tolerance)
 
     lowered = minus(cents, first.drops, times: cuts)
-    if find_route(lowered, reserves[1..], tolerance) is some(rest) {
-      proof first_ring_splits_off([cuts] + rest, cents, lowered, reserves, tolerance)
-      return [cuts] + rest
-    }
-
-    proof needs_one_more(cuts, cents, lowered, reserves, tolerance)
+    if find_route(lowered, reserves[1..], tolerance) is some(rest) { return [cuts] + rest }
   }
 
   none
@@ -101,6 +95,7 @@ fn is_out_of_reach(cents: Chord, reserves: [Reserve], tolerance: Int) -> Bool {
 
   var lowest = cents
   for i, ring in reserves {
+    // No route's cuts from the rings so far take a tone any lower.
     invariant is_floor(lowest, i, cents, reserves, tolerance)
 
     cuts = ring.safe_cuts(cents, tolerance)

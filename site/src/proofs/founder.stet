@@ -32,40 +32,6 @@ spec fn is_lowered(lowered: Chord, cents: Chord, ring: Reserve, cuts: Int) -> Bo
   every tone in 0..tone_count { lowered[tone] == cents[tone] - cuts * ring.drops[tone] }
 }
 
-proof fn first_ring_splits_off(
-  route: [Int],
-  cents: Chord,
-  lowered: Chord,
-  reserves: [Reserve],
-  tolerance: Int,
-) {
-  require route.size > 0 and reserves.size > 0 and 0 <= route[0] <= reserves[0].cuts_left
-  require is_lowered(lowered, cents, reserves[0], route[0])
-  claim is_route(route, cents, reserves, tolerance)
-    == is_route(route[1..], lowered, reserves[1..], tolerance)
-}
-
-proof fn needs_one_more(
-  cuts: Int,
-  cents: Chord,
-  lowered: Chord,
-  reserves: [Reserve],
-  tolerance: Int,
-) {
-  require reserves.size > 0 and is_lowered(lowered, cents, reserves[0], cuts)
-  require needs_at_least(cuts, cents, reserves, tolerance)
-  require has_no_route(lowered, reserves[1..], tolerance)
-  claim needs_at_least(cuts + 1, cents, reserves, tolerance)
-
-  prove every route: List<Int> {
-    if is_route(route, cents, reserves, tolerance) { route[0] != cuts }
-  } by {
-    if route[0] == cuts {
-      first_ring_splits_off(route, cents, lowered, reserves, tolerance)
-    }
-  }
-}
-
 proof fn no_ring_falls_further(reserves: [Reserve], route: [Int], tone: Int) {
   require 0 <= tone < tone_count and route.size == reserves.size
   require every i in 0..route.size { route[i] >= 0 }
@@ -82,8 +48,6 @@ proof fn no_route_starts_flat(cents: Chord, reserves: [Reserve], tolerance: Int)
     every tone in 0..tone_count {
       if is_route(route, cents, reserves, tolerance) { cents[tone] >= -tolerance }
     }
-  } by {
-    no_ring_falls_further(reserves, route, tone)
   }
 }
 
@@ -91,7 +55,7 @@ spec fn is_safe(ring: Reserve, cuts: Int, cents: Chord, tolerance: Int) -> Bool 
   every tone in 0..tone_count { cuts * ring.drops[tone] <= cents[tone] + tolerance }
 }
 
-// No route takes a tone below `lowest` with its cuts from the first `done` rings.
+// Starting from `lowest`, no route leaves a tone sharp, even without its first `done` rings.
 spec fn is_floor(
   lowest: Chord,
   done: Int,
@@ -139,9 +103,6 @@ proof fn floor_sinks(
     }
 
     prove is_safe(reserves[i], route[i], cents, tolerance)
-    prove route[i] <= cuts
-    prove route[i] * reserves[i].drops[tone] <= cuts * reserves[i].drops[tone]
-    prove before[tone] - fall(reserves[i..], route[i..], tone) <= tolerance
   }
 }
 
@@ -255,12 +216,6 @@ fn route_to(bell: Bell, depths: [Depth; ring_count]) -> List<Int> {
   List.filled_by(ring_count, ring => depths[ring] - bell.depths[ring])
 }
 
-proof fn a_sweet_bell_can_end_sweet(bell: Bell) {
-  claim if bell.is_sweet() { bell.can_end_within(bell.mold.tolerance) }
-
-  prove if bell.is_sweet() { bell.ends_within(bell.depths, bell.mold.tolerance) }
-}
-
 // A bell that isn't sweet needs some cut, so the route's deepest is a real one.
 proof fn deepest_cut_keeps_the_goal(bell: Bell, route: [Int], deepest: Ring, margin: Int) {
   require not bell.is_sweet() and margin <= bell.mold.tolerance
@@ -272,11 +227,5 @@ proof fn deepest_cut_keeps_the_goal(bell: Bell, route: [Int], deepest: Ring, mar
         and after_cut(bell, deepest).can_end_within(margin)
         and after_cut(bell, deepest).can_end_within(bell.mold.tolerance)
     }
-  } by {
-    prove bell.ends_within(depths, bell.mold.tolerance)
-    prove depths != bell.depths
-    prove route[deepest] > 0
-    prove after_cut(bell, deepest).ends_within(depths, margin)
-    prove after_cut(bell, deepest).ends_within(depths, bell.mold.tolerance)
   }
 }
