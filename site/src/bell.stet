@@ -17,7 +17,20 @@ pub type Bell {
 
 pub Bell is Json
 
-pub fn Bell.new(mold: Mold, take casting: Casting) -> Bell { Bell { mold, casting } }
+pub fn Bell.new(mold: Mold, take casting: Casting) -> Bell {
+  claim result.mold == mold and result.cast_as() == casting and result.is_fresh()
+
+  Bell { mold, casting }
+}
+
+// For proofs alone, since the page mustn't see it.
+pub spec fn Bell.cast_as(self) -> Casting { @casting }
+
+pub spec fn Bell.is_fresh(self) -> Bool {
+  not @is_hung
+    and (every ring in 0..ring_count { @depths[ring] == 0 })
+    and (every tone: Tone { @guess(tone) is none })
+}
 
 // How sharp a tone is, in cents.
 pub fn Bell.cents(self, tone: Tone) -> Int { @casting.sharpness(@depths, tone) }
@@ -72,6 +85,7 @@ pub fn Bell.cut(edit self, ring: Ring) -> Bool {
     @depths[other] == old @depths[other] + Int(result and other == ring)
   }
 
+  claim @last_cut == if result { some(ring) } else { old @last_cut }
   claim identical(self, Bell { ..old self, depths: @depths, last_cut: @last_cut })
 
   if not @can_cut(ring) { return false }
@@ -103,7 +117,15 @@ pub fn Bell.forecast(self, ring: Ring, tone: Tone) -> Int? {
 // The ring that the player says governs this tone.
 pub fn Bell.guess(self, tone: Tone) -> Ring? { @guesses[Int(tone)] }
 
+// Sets or rubs out one tone's name. Returns false, and changes nothing, if the bell is hung.
 pub fn Bell.name(edit self, tone: Tone, ring: Ring?) -> Bool {
+  claim result == not old @is_hung
+  claim every other: Tone {
+    @guess(other) == if result and other == tone { ring } else { old @guess(other) }
+  }
+
+  claim identical(self, Bell { ..old self, guesses: @guesses })
+
   if @is_hung { return false }
   @guesses[Int(tone)] = ring
   true
@@ -114,6 +136,9 @@ pub fn Bell.unnamed_count(self) -> Int { @guesses.count(guess => guess is none) 
 pub fn Bell.is_finished(self) -> Bool { @is_sweet() and @unnamed_count() == 0 }
 
 pub fn Bell.hang(edit self) -> Bool {
+  claim result == not old @is_hung
+  claim identical(self, Bell { ..old self, is_hung: true })
+
   if @is_hung { return false }
   @is_hung = true
   true

@@ -1,7 +1,7 @@
 // The five bells of the clock tower, which are all that the page saves of the game.
 import json { Json }
 import ./bell { Bell }
-import ./casting { Ring, ring_count }
+import ./casting { Ring, max_depth, ring_count }
 import ./molds { Mold }
 import ./tones { Tone }
 
@@ -15,10 +15,16 @@ pub type Tower { pub readonly bells: List<Bell> }
 pub Tower is Json
 
 pub fn Tower.new(seed: Int) -> Tower {
+  claim every mold: Mold { result.bell(mold) == Bell(mold, mold.cast(seed)) }
+
   Tower { bells: Mold.all.map(mold => Bell(mold, mold.cast(seed))) }
 }
 
-pub fn Tower.bell(self, mold: Mold) -> Bell { @bells[Int(mold)] }
+pub fn Tower.bell(self, mold: Mold) -> Bell {
+  claim result.mold == mold
+
+  @bells[Int(mold)]
+}
 
 // Returns false if the move is refused.
 pub fn Tower.apply(edit self, mold: Mold, move: Move) -> Bool {
@@ -28,6 +34,29 @@ pub fn Tower.apply(edit self, mold: Mold, move: Move) -> Bool {
   claim every other: Mold { other == mold or @bell(other) == old @bell(other) }
   claim result or @bell(mold) == old @bell(mold)
   claim if old @bell(mold).is_hung { not result }
+
+  spec before = old @bell(mold)
+
+  // It's still the same bell, whatever the move.
+  claim @bell(mold).cast_as() == before.cast_as()
+
+  // Until it's hung, nothing is refused but a ninth cut.
+  claim result or before.is_hung or (move is :cut(ring) and before.depths[ring] == max_depth)
+
+  // Only a cut takes metal, only naming changes a name, and only hanging hangs the bell.
+  claim every ring: Ring {
+    @bell(mold).depths[ring] == before.depths[ring] + Int(result and move == :cut(ring))
+  }
+
+  claim every tone: Tone {
+    if result and move is :name(named, ring) and named == tone {
+      @bell(mold).guess(tone) == ring
+    } else {
+      @bell(mold).guess(tone) == before.guess(tone)
+    }
+  }
+
+  claim @bell(mold).is_hung == (before.is_hung or move == :hang)
 
   edit bell = @bells[Int(mold)]
   match move {
@@ -39,10 +68,18 @@ pub fn Tower.apply(edit self, mold: Mold, move: Move) -> Bool {
 
 // Melts a bell down and casts another in its mold. That's no undo, since the rings are all new.
 pub fn Tower.recast(edit self, mold: Mold, seed: Int) {
+  claim @bell(mold) == Bell(mold, mold.cast(seed))
   claim every other: Mold { other == mold or @bell(other) == old @bell(other) }
 
   @bells[Int(mold)] = Bell(mold, mold.cast(seed))
 }
 
 // The smallest bell that's still to be hung.
-pub fn Tower.next_to_tune(self) -> Mold? { @bells.first_where(bell => not bell.is_hung)?.mold }
+pub fn Tower.next_to_tune(self) -> Mold? {
+  claim (result is none) == every mold: Mold { @bell(mold).is_hung }
+  claim if result is some(next) {
+    not @bell(next).is_hung and every i in 0..Int(next) { @bells[i].is_hung }
+  }
+
+  @bells.first_where(bell => not bell.is_hung)?.mold
+}
