@@ -58,6 +58,10 @@ pub fn Bell.is_true(self) -> Bool {
 // For proofs alone, which may know a ring's figures before it's been cut.
 pub spec fn Bell.drop(self, ring: Ring, tone: Tone) -> Int { @casting.drop(ring, tone) }
 
+pub spec fn Bell.moves_most(self, ring: Ring, tone: Tone) -> Bool {
+  every other in 0..ring_count { other == ring or @drop(other, tone) < @drop(ring, tone) }
+}
+
 pub spec fn Bell.cents_at(self, depths: [Depth; ring_count], tone: Tone) -> Int {
   @casting.sharpness(depths, tone)
 }
@@ -131,9 +135,17 @@ pub fn Bell.name(edit self, tone: Tone, ring: Ring?) -> Bool {
   true
 }
 
-pub fn Bell.unnamed_count(self) -> Int { @guesses.count(guess => guess is none) }
+pub fn Bell.unnamed_count(self) -> Int {
+  claim result == Tone.all.count(tone => @guess(tone) is none)
 
-pub fn Bell.is_finished(self) -> Bool { @is_sweet() and @unnamed_count() == 0 }
+  @guesses.count(guess => guess is none)
+}
+
+pub fn Bell.is_finished(self) -> Bool {
+  claim result == (@is_sweet() and every tone: Tone { @guess(tone) is not none })
+
+  @is_sweet() and @unnamed_count() == 0
+}
 
 pub fn Bell.hang(edit self) -> Bool {
   claim result == not old @is_hung
@@ -147,11 +159,15 @@ pub fn Bell.hang(edit self) -> Bool {
 // The ring that really governs this tone, which is a secret until the bell is hung.
 pub fn Bell.answer(self, tone: Tone) -> Ring? {
   claim (result is none) == not @is_hung
+  claim if result is some(ring) { @moves_most(ring, tone) }
 
   if @is_hung { @casting.governor(tone) } else { none }
 }
 
 // The steps of metal that were added to this ring, which are a secret until then too.
 pub fn Bell.spare(self, ring: Ring) -> Int? {
+  claim (result is none) == not @is_hung
+  claim if result is some(steps) { steps == @cast_as().spare[ring] }
+
   if @is_hung { @casting.spare[ring] } else { none }
 }

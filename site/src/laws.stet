@@ -3,6 +3,7 @@ import ./bell { Bell }
 import ./casting { Casting, Ring, max_depth, ring_count }
 import ./molds { Mold }
 import ./tones { Tone }
+import ./verdict { is_rightly_named, judge }
 
 // A fresh bell after these cuts have been tried, one after another.
 pub fn after_cuts(mold: Mold, casting: Casting, cuts: [Ring]) -> Bell {
@@ -83,4 +84,27 @@ pub proof fn the_largest_figure_is_the_answer(bell: Bell, tone: Tone, circled: R
   }
 
   claim bell.answer(tone) == some(circled)
+}
+
+pub proof fn there_is_a_star_for_each_feat(bell: Bell) {
+  require bell.is_hung
+
+  spec is_sweet = every tone: Tone { bell.cents(tone).abs() <= bell.mold.tolerance }
+  spec is_named = every tone: Tone { is_rightly_named(bell, tone) }
+  spec is_true = every tone: Tone { bell.cents(tone) == 0 }
+  claim judge(bell)?.stars() == some(Int(is_sweet) + Int(is_named) + Int(is_true))
+}
+
+pub proof fn no_star_is_won_without_work(bell: Bell) {
+  require bell.is_hung
+  require every ring in 0..ring_count { bell.depths[ring] == 0 }
+  require any tone: Tone { bell.guess(tone) is none }
+  claim judge(bell)?.stars() == some(0)
+}
+
+pub proof fn faultless_work_wins_three_stars(bell: Bell) {
+  require bell.is_hung
+  require every ring in 0..ring_count { bell.depths[ring] == bell.cast_as().spare[ring] }
+  require every tone: Tone { bell.guess(tone) == some(bell.cast_as().governor(tone)) }
+  claim judge(bell)?.stars() == some(3)
 }
