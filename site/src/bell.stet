@@ -41,7 +41,12 @@ pub fn tuning_of(cents: Int, tolerance: Int) -> Tuning {
   if cents > tolerance { :sharp } else if cents < -tolerance { :flat } else { :sweet }
 }
 
-pub fn Bell.tuning(self, tone: Tone) -> Tuning { tuning_of(@cents(tone), @mold.tolerance) }
+pub fn Bell.tuning(self, tone: Tone) -> Tuning {
+  claim (result == :sharp) == (@cents(tone) > @mold.tolerance)
+  claim (result == :flat) == (@cents(tone) < -@mold.tolerance)
+
+  tuning_of(@cents(tone), @mold.tolerance)
+}
 
 pub fn Bell.is_sweet(self) -> Bool {
   claim result == every tone: Tone { -@mold.tolerance <= @cents(tone) <= @mold.tolerance }
@@ -114,6 +119,8 @@ pub fn Bell.last_move(self, tone: Tone) -> Int {
 
 // Where one more cut would leave a tone, if the ring has been measured and can still be cut.
 pub fn Bell.forecast(self, ring: Ring, tone: Tone) -> Int? {
+  claim (result is none) == (@depths[ring] == 0 or not @can_cut(ring))
+
   if not @can_cut(ring) { return none }
   @cents(tone) - (try @measured(ring, tone))
 }

@@ -1,4 +1,5 @@
 import test_tabs { BrowserTab, css, wait }
+import ./molds { Mold }
 import ./samples { sample, trial_cuts, true_cuts }
 import ./speaker { Speaker }
 import ./visits { SilentSpeaker, cut_rings, name_rings, open_with, readings }
@@ -31,6 +32,22 @@ test "a cut that would go flat is warned of, and owned up to" {
   expect says(tab, "6 rings left to try.") and tab.count(css(".risky")) == 0
   cut_rings(tab, [4, 1])
   expect says(tab, "The hum and prime went flat")
+}
+
+test "a cut to the very edge of the tolerance isn't warned of" {
+  // A third cut from ring 4 leaves the hum at −8, which Robin allows and Curlew doesn't.
+  (mold, is_warned) = each((Mold.robin, false), (Mold.curlew, true))
+  tab = open_with(sample([4, 4], mold: mold))
+  tab.click("Choose ring 4")
+  expect says(tab, "Careful!") == is_warned
+  expect tab.count(css(".risky")) == Int(is_warned)
+  expect tab.count(css(".too-far")) == Int(is_warned)
+}
+
+test "a cut that would spoil a sweet bell is marked on the button and the gauge" {
+  tab = open_with(sample(true_cuts))
+  tab.click("Choose ring 4")
+  expect tab.texts(css(".risky")) == ["Cut ring 4"] and tab.texts(css(".too-far small")) == ["−20"]
 }
 
 test "trial cuts are called safe only while no ring has been cut twice" {

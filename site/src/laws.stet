@@ -1,6 +1,6 @@
 // The rules of the game that take more than one call to state. Nothing here runs in the page.
 import ./bell { Bell }
-import ./casting { Casting, Ring, max_depth, ring_count }
+import ./casting { Casting, Depth, Ring, max_depth, ring_count }
 import ./molds { Mold }
 import ./tones { Tone }
 import ./verdict { is_rightly_named, judge }
@@ -55,6 +55,17 @@ pub fn after_cut(take bell: Bell, ring: Ring) -> Bell {
 
 pub proof fn no_cut_raises_a_tone(bell: Bell, ring: Ring, tone: Tone) {
   claim after_cut(bell, ring).cents(tone) <= bell.cents(tone)
+}
+
+pub proof fn a_flat_tone_is_for_good(bell: Bell, tone: Tone) {
+  require bell.tuning(tone) == :flat
+  claim not bell.can_end_within(bell.mold.tolerance)
+
+  prove every depths: [Depth; ring_count] {
+    if bell.ends_within(depths, bell.mold.tolerance) {
+      bell.cents_at(depths, tone) <= bell.cents(tone)
+    }
+  }
 }
 
 // The notebook's figure for a ring is how far the tone really moves, at its first cut or any other.
