@@ -48,6 +48,26 @@ pub proof fn trial_cuts_are_safe(mold: Mold, casting: Casting, trials: [Ring], t
   claim after_cuts(mold, casting, trials).cents(tone) >= 0
 }
 
+// The trials never do the player's work: after them, every tone is still too sharp.
+pub proof fn trial_cuts_leave_every_tone_sharp(mold: Mold, seed: Int, trials: [Ring], tone: Tone) {
+  require every ring in 0..ring_count { trials.count_of(ring) <= 1 }
+  claim after_cuts(mold, mold.cast(seed), trials).tuning(tone) == :sharp
+
+  spec made = mold.cast(seed)
+  spare_metal_keeps_it_sharp(made, after_cuts(mold, made, trials).depths, made.governor(tone), tone)
+}
+
+proof fn spare_metal_keeps_it_sharp(
+  casting: Casting,
+  depths: [Depth; ring_count],
+  ring: Ring,
+  tone: Tone,
+) {
+  require every other in 0..ring_count { depths[other] <= casting.spare[other] }
+  require depths[ring] < casting.spare[ring]
+  claim casting.sharpness(depths, tone) >= casting.drop(ring, tone)
+}
+
 pub fn after_cut(take bell: Bell, ring: Ring) -> Bell {
   _ = bell.cut(ring)
   bell

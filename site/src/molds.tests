@@ -1,5 +1,3 @@
-import ./tones { Tone }
-
 test "no ring governs two tones" (mold: Mold, seed: Int) {
   made = mold.cast(seed)
   expect Set.of(Tone.all.map(tone => made.governor(tone))).size == 5
