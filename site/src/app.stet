@@ -3,6 +3,8 @@ import widgets/dialog
 import widgets/tabs
 import widgets/tooltips
 import ./beam { Beam, ChimeButton }
+import ./bell { Bell }
+import ./casting { Casting }
 import ./desk { Desk }
 import ./foundry
 import ./help { Help }
@@ -16,6 +18,14 @@ with Speaker = WebSpeaker {}
 
 // No bell is melted down unless the player has said yes.
 claim before Tower.recast(_, _, _) { dialog.confirm returned true }
+
+// Nothing peeks at a bell by cutting or hanging a copy of it, but the founder when she's asked.
+claim never uses Bell.cut except [foundry.apply, foundry.ask_founder]
+claim never uses Bell.hang except [foundry.apply]
+
+// A casting is only asked about by way of the methods that secrets.stet covers.
+claim never uses Casting.governor except [Bell.answer]
+claim never uses Casting.drop except [Bell.measured, Bell.cents, Bell.fresh_cents]
 
 view Page() {
   <main class="foundry dark" on.keydown={keys.press(event)}>

@@ -114,7 +114,9 @@ pub fn Bell.measured(self, ring: Ring, tone: Tone) -> Int? {
 // How far the latest cut lowered this tone.
 pub fn Bell.last_move(self, tone: Tone) -> Int {
   ring = @last_cut else return 0
-  @casting.drop(ring, tone)
+
+  // A damaged save may name a ring that was never cut.
+  @measured(ring, tone) else 0
 }
 
 // Where one more cut would leave a tone, if the ring has been measured and can still be cut.
