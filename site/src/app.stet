@@ -19,6 +19,11 @@ with Speaker = WebSpeaker {}
 // No bell is melted down unless the player has said yes.
 claim before Tower.recast(_, _, _) { dialog.confirm returned true }
 
+// Nor is one hung, unless it's sweet and has all five names.
+claim before foundry.apply(_, move) {
+  move != :hang or Bell.is_finished returned true or dialog.confirm returned true
+}
+
 // Nothing peeks at a bell by cutting or hanging a copy of it, but the founder when she's asked.
 claim never uses Bell.cut except [foundry.apply, foundry.ask_founder]
 claim never uses Bell.hang except [foundry.apply]

@@ -75,6 +75,17 @@ test "a yes doesn't melt a bell that another window has put on the lathe since" 
   expect readings(tab) == "+26 +20 +30 +39 +24"
 }
 
+test "a yes doesn't hang a bell that another window has put on the lathe since" {
+  tab = open_with(sample([], mold: :robin))
+  other = open_tab("/")
+  tab.click("Hang the bell")
+  choose_bell(other, "Wren")
+  wait(1s)
+  tab.click("Hang it anyway")
+  choose_bell(tab, "Robin")
+  expect tab.is_visible("Robin rings sour") and tab.count(css(".stars")) == 1
+}
+
 test "the tower's stars are added up once the last bell is hung" {
   tab = open_with(sample(true_cuts, mold: :heron))
   name_rings(tab, [4, 1, 3, 8, 6])
