@@ -1,0 +1,103 @@
+// Opens the built site in Chromium, for what Stet's page tests can't see or hear.
+import assert from "node:assert/strict";
+import { spawn } from "node:child_process";
+import { once } from "node:events";
+import { mkdtemp, readFile, rm } from "node:fs/promises";
+import { createServer } from "node:http";
+import { tmpdir } from "node:os";
+import { extname, join } from "node:path";
+import { after } from "node:test";
+
+const contentTypes = { ".html": "text/html", ".js": "text/javascript", ".svg": "image/svg+xml" };
+
+const server = createServer(async (request, response) => {
+  const { pathname } = new URL(request.url, address);
+  const file = join(process.env.SITE, pathname === "/" ? "index.html" : pathname);
+  const body = await readFile(file).catch(() => null);
+  response.writeHead(body ? 200 : 404, { "content-type": contentTypes[extname(file)] ?? "" });
+  response.end(body);
+});
+await once(server.listen(0, "127.0.0.1"), "listening");
+const address = `http://127.0.0.1:${server.address().port}/`;
+
+// It goes by the same variables as Stet's own page tests.
+const profile = await mkdtemp(join(tmpdir(), "bell-"));
+const flags = ["--headless", "--remote-debugging-pipe", `--user-data-dir=${profile}`];
+if (process.env.STET_NO_BROWSER_SANDBOX === "1") flags.push("--no-sandbox");
+const browser = spawn(process.env.CHROME_PATH ?? process.env.CHROME ?? "chromium", flags, {
+  stdio: ["ignore", "ignore", "ignore", "pipe", "pipe"],
+  timeout: 300_000,
+});
+const exited = once(browser, "exit");
+
+// The DevTools protocol is JSON, with a zero byte after each message.
+const waiting = new Map();
+let lastId = 0;
+let unread = "";
+browser.stdio[4].setEncoding("utf8").on("data", (text) => {
+  const messages = (unread + text).split("\0");
+  unread = messages.pop();
+  for (const reply of messages.map((message) => JSON.parse(message))) {
+    waiting.get(reply.id ?? reply.method)?.(reply);
+  }
+});
+
+function next(key) {
+  const quit = exited.then(() => ({ error: "Chromium quit" }));
+  return Promise.race([new Promise((resolve) => waiting.set(key, resolve)), quit]);
+}
+
+async function send(method, params, sessionId) {
+  const id = ++lastId;
+  browser.stdio[3].write(JSON.stringify({ id, method, params, sessionId }) + "\0");
+  const { result, error } = await next(id);
+  assert.ifError(error);
+  return result;
+}
+
+after(async () => {
+  browser.kill();
+  await exited;
+  server.close();
+  await rm(profile, { recursive: true, force: true, maxRetries: 10 });
+});
+
+// Runs in the page, before its own script.
+function prepare(saved) {
+  localStorage.clear();
+  for (const [key, value] of Object.entries(saved)) localStorage[key] = JSON.stringify(value);
+
+  window.click = (label) =>
+    [...document.querySelectorAll("button, [role=button], [role=tab]")]
+      .find((control) => (control.ariaLabel ?? control.textContent.trim()) === label)
+      .dispatchEvent(new MouseEvent("click", { bubbles: true }));
+
+  window.until = async (selector) => {
+    const deadline = performance.now() + 30_000;
+    while (!document.querySelector(selector)) {
+      if (performance.now() > deadline) throw new Error(`the page never showed ${selector}`);
+      await new Promise((resolve) => setTimeout(resolve, 5));
+    }
+  };
+}
+
+// Opens the page with these values saved, and returns what `steps(...args)` returns there.
+export async function inPage(saved, steps, ...args) {
+  const { targetId } = await send("Target.createTarget", { url: "about:blank" });
+  const { sessionId } = await send("Target.attachToTarget", { targetId, flatten: true });
+  const tell = (method, params) => send(method, params, sessionId);
+
+  await tell("Page.enable");
+  await tell("Page.addScriptToEvaluateOnNewDocument", {
+    source: `(${prepare})(${JSON.stringify(saved)})`,
+  });
+  await Promise.all([next("Page.loadEventFired"), tell("Page.navigate", { url: address })]);
+  const { result, exceptionDetails } = await tell("Runtime.evaluate", {
+    expression: `until(".cents").then(() => (${steps})(...${JSON.stringify(args)}))`,
+    awaitPromise: true,
+    returnByValue: true,
+  });
+  await send("Target.closeTarget", { targetId });
+  assert.ifError(exceptionDetails?.exception.description);
+  return result.value;
+}
