@@ -10,6 +10,18 @@ export const sample = {
   ],
 };
 
+// The bell of site/src/secrets.tests. It has the sample's tones and its figures for ring 4.
+export const impostor = {
+  spare: [3, 2, 1, 1, 2, 1, 3, 2],
+  responses: [
+    { governor: 3, lead: 20, pulls: [4, 0, 12, 0, 0, 8, 0, 0] },
+    { governor: 1, lead: 15, pulls: [0, 0, 9, 4, 0, 0, 0, 0] },
+    { governor: 4, lead: 19, pulls: [0, 0, 0, 0, 0, 0, 3, 0] },
+    { governor: 6, lead: 17, pulls: [0, 0, 0, 0, 0, 11, 0, 0] },
+    { governor: 7, lead: 21, pulls: [3, 0, 0, 0, 0, 0, 0, 0] },
+  ],
+};
+
 // A tower of uncut sample bells, but for these fields, with this mold's bell on the lathe.
 export function saveWith(onLathe, fields = {}) {
   const bells = ["wren", "robin", "curlew", "heron", "bittern"].map((mold) => ({
