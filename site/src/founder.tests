@@ -1,4 +1,5 @@
 import random
+import tasks
 import ./molds { Mold }
 import ./samples { sample, sample_casting, trial_cuts, true_cuts }
 
@@ -88,4 +89,34 @@ test "no cut that she names puts a star out of reach" (mold: Mold, seed: Int, ma
     expect can_be_sweet(bell)
     expect can_be_true(bell) == could_be_true
   }
+}
+
+// Fails if she takes longer than this over them all. In a test that time is counted in calls and
+// loop passes, so it's the same on every machine.
+fn advise_within(limit: Duration, bells: [Bell]) -> List<Advice> {
+  tasks.isolated(limits: tasks.Limits { cpu: :total(limit) }, () => bells.map(advise))
+}
+
+fn uncut_bittern(seed: Int) -> Bell { Bell(:bittern, Mold.bittern.cast(seed)) }
+
+test "she's quick on an uncut Bittern" {
+  // These take her about a second.
+  bells = List.filled_by(200, uncut_bittern)
+  expect advise_within(1.5s, bells).all(advice => advice is :cut(_))
+}
+
+test "she's quick even on the four hardest of 10,000 uncut Bitterns" {
+  // These take her from 40 to 80 ms.
+  bell = uncut_bittern(each(937, 1838, 3113, 4157))
+  expect advise_within(100ms, [bell]) is [:cut(_)]
+}
+
+test "she's quick when a cut too many makes her rule out every way to 0" {
+  ring = each(0..ring_count)
+  bells = List.filled_by(25, seed => {
+    made = Mold.bittern.cast(seed)
+    sample(List.filled(made.spare[ring] + 1, ring + 1), mold: :bittern, casting: made)
+  })
+
+  expect not advise_within(250ms, bells).has(:stop)
 }
