@@ -8,13 +8,22 @@ part proofs/founder
 
 pub type Advice = stop | cut(Ring) | hopeless
 
+const rings: [Ring; ring_count] = [0, 1, 2, 3, 4, 5, 6, 7]
+
 type Chord = [Int; tone_count]
 
+// How far from true she's willing to leave a tone.
+type Margin = Int where 0 <= it <= 10
+
 // What one cut from a ring does, and how many more it can take.
-type Reserve { drops: Chord, cuts_left: Int }
-  claim every tone in 0..tone_count { @drops[tone] >= 0 }
+type Reserve { drops: Chord, cuts_left: Depth }
+  claim every tone in 0..tone_count { 0 <= @drops[tone] <= 22 }
 
 pub fn advise(bell: Bell) -> Advice {
+  // She always has an answer.
+  claim terminates
+  claim never panics except ["deep recursion"]
+
   claim (result == :stop) == bell.is_sweet()
   claim bell.is_hung or (result == :hopeless) == not bell.can_end_within(bell.mold.tolerance)
 
@@ -29,18 +38,18 @@ pub fn advise(bell: Bell) -> Advice {
 
   // A route that's only sweet may take metal that a true one needs, so it's the second choice.
   route = plan(bell, 0) else plan(bell, bell.mold.tolerance) else return :hopeless
-  deepest = List.filled_by(ring_count, ring => ring).max_by(ring => route[ring])
-    else panic("a bell has rings")
+  deepest = rings.max_by(ring => route[ring]) else panic("a bell has rings")
   proof deepest_cut_keeps_the_goal(bell, route, deepest, 0)
   proof deepest_cut_keeps_the_goal(bell, route, deepest, bell.mold.tolerance)
   :cut(deepest)
 }
 
-fn plan(bell: Bell, tolerance: Int) -> List<Int>? {
+fn plan(bell: Bell, tolerance: Margin) -> List<Int>? {
+  claim if result is some(route) { route.size == ring_count }
   claim if not bell.is_hung and result is some(route) { leads_within(bell, route, tolerance) }
   claim if not bell.is_hung and result is none { not bell.can_end_within(tolerance) }
 
-  reserves = List.filled_by(ring_count, ring => reserve(bell, ring))
+  reserves = rings.map(ring => reserve(bell, ring))
   proof routes_are_cuts(bell, chord(bell), reserves, tolerance)
   find_route(chord(bell), reserves, tolerance)
 }
@@ -54,6 +63,12 @@ fn chord(bell: Bell) -> Chord {
 }
 
 fn minus(take cents: Chord, drops: Chord, times: Int = 1) -> Chord {
+  // These limits are loose, and only rule out an overflow.
+  proved require 0 <= times <= max_depth
+  proved require every tone in 0..tone_count {
+    cents[tone].abs() < 10_000 and drops[tone].abs() < 10_000
+  }
+
   claim every tone in 0..tone_count { result[tone] == (old cents)[tone] - times * drops[tone] }
 
   for tone, drop in drops { cents[tone] -= times * drop }
@@ -69,7 +84,8 @@ fn reserve(bell: Bell, ring: Ring) -> Reserve {
 }
 
 // How many cuts from each of these rings bring every tone within the tolerance, if any number will.
-fn find_route(cents: Chord, reserves: [Reserve], tolerance: Int) -> List<Int>? {
+fn find_route(cents: Chord, reserves: [Reserve], tolerance: Margin) -> List<Int>? {
+  proved require is_possible(cents) and reserves.size <= ring_count
   claim if result is some(route) { is_route(route, cents, reserves, tolerance) }
   claim if result is none { has_no_route(cents, reserves, tolerance) }
 
@@ -86,7 +102,8 @@ fn find_route(cents: Chord, reserves: [Reserve], tolerance: Int) -> List<Int>? {
 }
 
 // Whether a tone is flat already, or would still be sharp if each ring took all its safe cuts.
-fn is_out_of_reach(cents: Chord, reserves: [Reserve], tolerance: Int) -> Bool {
+fn is_out_of_reach(cents: Chord, reserves: [Reserve], tolerance: Margin) -> Bool {
+  proved require is_possible(cents) and reserves.size <= ring_count
   claim if result { has_no_route(cents, reserves, tolerance) }
   claim if reserves.is_empty() and not result { is_route([], cents, reserves, tolerance) }
 
@@ -97,6 +114,9 @@ fn is_out_of_reach(cents: Chord, reserves: [Reserve], tolerance: Int) -> Bool {
   for i, ring in reserves {
     // No route's cuts from the rings so far take a tone any lower.
     invariant is_floor(lowest, i, cents, reserves, tolerance)
+    invariant every tone in 0..tone_count {
+      cents[tone] >= lowest[tone] >= -tolerance - i * max_depth * 22
+    }
 
     cuts = ring.safe_cuts(cents, tolerance)
     spec before = lowest
@@ -109,7 +129,10 @@ fn is_out_of_reach(cents: Chord, reserves: [Reserve], tolerance: Int) -> Bool {
 
 // The most cuts that this ring alone can take before a tone goes flat. Counting just those, and not
 // all that are left, is what keeps the search quick.
-fn Reserve.safe_cuts(self, cents: Chord, tolerance: Int) -> Int {
+fn Reserve.safe_cuts(self, cents: Chord, tolerance: Margin) -> Int {
+  proved require is_possible(cents)
+  proved require every tone in 0..tone_count { cents[tone] >= -tolerance }
+  claim 0 <= result <= @cuts_left
   claim every count in 0..=@cuts_left {
     if is_safe(self, count, cents, tolerance) { count <= result }
   }

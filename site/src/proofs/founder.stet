@@ -1,6 +1,11 @@
 // Why the founder's search misses no route, and why a route tells what real cuts would do.
 part of founder
 
+// No tone is sharper than eight spare steps on every ring would make it, at 22 cents each.
+spec fn is_possible(cents: Chord) -> Bool {
+  every tone in 0..tone_count { cents[tone] <= ring_count * max_depth * 22 }
+}
+
 // How far these cuts from these rings lower a tone.
 spec fn fall(reserves: [Reserve], route: [Int], tone: Int) -> Int {
   require 0 <= tone < tone_count
