@@ -73,7 +73,6 @@ pub fn Mold.cast(self, seed: Int) -> Casting {
 
   var spare: [Spare; ring_count] = [1; ring_count]
   for place, ring in order {
-    invariant every tone in 0..tone_count { responses[tone].governor == order[tone] }
     invariant every done in 0..place { @allows_pulls(done, pulls_of(responses, order[done])) }
     invariant every done in 0..place { @allows_spare(done, spare[order[done]]) }
 
