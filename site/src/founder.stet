@@ -78,8 +78,7 @@ fn minus(take cents: Chord, drops: Chord, times: Int = 1) -> Chord {
 fn reserve(bell: Bell, ring: Ring) -> Reserve {
   claim is_reserve_of(result, bell, ring)
 
-  var imagined = copy bell
-  _ = imagined.cut(ring)
+  imagined = after_cut(bell, ring)
   Reserve { drops: minus(chord(bell), chord(imagined)), cuts_left: max_depth - bell.depths[ring] }
 }
 

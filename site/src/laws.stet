@@ -69,6 +69,11 @@ proof fn spare_metal_keeps_it_sharp(
 }
 
 pub fn after_cut(take bell: Bell, ring: Ring) -> Bell {
+  claim every tone: Tone {
+    (old bell).cents(tone) - result.cents(tone)
+      == if (old bell).can_cut(ring) { (old bell).drop(ring, tone) } else { 0 }
+  }
+
   _ = bell.cut(ring)
   bell
 }
