@@ -16,11 +16,16 @@ pub SilentSpeaker is Speaker {
   fn hush(self) {}
 }
 
-// Opens the page with this bell on the lathe. The tower's other bells are uncut samples.
-pub fn open_with(bell: Bell) -> BrowserTab {
+// A saved tower that has this bell. Its other bells are uncut samples.
+pub fn save_of(bell: Bell) -> Text {
   bells = Mold.all.map(mold => if mold == bell.mold { bell } else { sample([], mold: mold) })
+  "\{\"bells\":{json.encode(bells)}}"
+}
+
+// Opens the page with this bell on the lathe.
+pub fn open_with(bell: Bell) -> BrowserTab {
   tab = open_tab("/")
-  tab.store(:local, "tower", "\{\"bells\":{json.encode(bells)}}")
+  tab.store(:local, "tower", save_of(bell))
   tab.store(:local, "mold", json.encode(bell.mold))
   tab.reload()
   tab
