@@ -16,12 +16,16 @@ import ./tower { Tower }
 
 with Speaker = WebSpeaker {}
 
-// No bell is melted down unless the player has said yes.
-claim before Tower.recast(_, _, _) { dialog.confirm returned true }
+// No bell is melted down unless the player has said yes about that very bell.
+claim before Tower.recast(_, seen, _) {
+  foundry.agrees_to_melt(seen) returned true and dialog.confirm returned true
+}
 
 // Nor is one hung, unless it's sweet and has all five names.
-claim before foundry.apply(_, move) {
-  move != :hang or Bell.is_finished returned true or dialog.confirm returned true
+claim before foundry.apply(seen, move) {
+  move != :hang
+    or Bell.is_finished(seen) returned true
+    or (foundry.agrees_to_hang(seen) returned true and dialog.confirm returned true)
 }
 
 // Nothing peeks at a bell by cutting or hanging a copy of it, but the founder when she's asked.

@@ -57,7 +57,7 @@ fn set_damaged_save_aside() {
 
 fn new_seed() -> Int { Random.below(1 << 40) }
 
-fn apply(mold: Mold, move: Move) -> Bool { @saved_tower.change(it => it.apply(mold, move)) }
+fn apply(seen: Bell, move: Move) -> Bool { @saved_tower.change(it => it.apply(seen, move)) }
 
 pub fn choose_bell(mold: Mold) {
   cut.stop()
@@ -97,32 +97,31 @@ pub fn hear_alone(tone: Tone) { listen_to(score.alone(@bell, tone)) }
 pub action cut(ring: Ring) {
   skip if running for ring
 
-  if not apply(@bell.mold, :cut(ring)) { return }
+  if not apply(@bell, :cut(ring)) { return }
   chime.silence()
   sound.scrape(cutting_time)
   await sleep(cutting_time)
   strike()
 }
 
-pub fn name(tone: Tone, ring: Ring?) { _ = apply(@bell.mold, :name(tone, ring)) }
+pub fn name(tone: Tone, ring: Ring?) { _ = apply(@bell, :name(tone, ring)) }
 
-// Another window may change bells while a question is open, so this and `recast` note the mold
-// first.
+fn agrees_to_hang(seen: Bell) -> Bool {
+  await dialog.confirm(
+    "Hang {seen.mold.label} as it is?",
+    detail: wording.unfinished_work(seen),
+    accept: "Hang it anyway",
+    decline: "Keep working",
+  )
+}
+
+// Another window may change the bell while a question is open, so this and `recast` note it first.
 pub action hang() {
   skip if running
 
-  mold = @bell.mold
-  if not @bell.is_finished() {
-    is_sure = await dialog.confirm(
-      "Hang {mold.label} as it is?",
-      detail: wording.unfinished_work(@bell),
-      accept: "Hang it anyway",
-      decline: "Keep working",
-    )
-    if not is_sure { return }
-  }
-
-  if not apply(mold, :hang) { return }
+  seen = @bell
+  if not seen.is_finished() and not await agrees_to_hang(seen) { return }
+  if not apply(seen, :hang) { return }
   strike()
 
   // The button that was pressed has gone, and on a phone the bell is scrolled out of sight.
@@ -130,21 +129,24 @@ pub action hang() {
   Window.scroll_into_view("picture")
 }
 
-pub action recast() {
-  skip if running
-
-  mold = @bell.mold
-  is_sure = await dialog.confirm(
-    "Melt {mold.label} down?",
+fn agrees_to_melt(seen: Bell) -> Bool {
+  await dialog.confirm(
+    "Melt {seen.mold.label} down?",
     detail: "Its notebook and any stars go with it. The new bell's rings will respond differently.",
     accept: "Melt it down",
     decline: "Keep it",
     is_destructive: true,
   )
-  if not is_sure { return }
+}
+
+pub action recast() {
+  skip if running
+
+  seen = @bell
+  if not await agrees_to_melt(seen) { return }
 
   seed = new_seed()
-  @saved_tower.change(it => it.recast(mold, seed))
-  choose_bell(mold)
+  @saved_tower.change(it => it.recast(seen, seed))
+  choose_bell(seen.mold)
   strike()
 }

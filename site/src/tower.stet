@@ -26,8 +26,14 @@ pub fn Tower.bell(self, mold: Mold) -> Bell {
   @bells[Int(mold)]
 }
 
-// Returns false if the move is refused.
-pub fn Tower.apply(edit self, mold: Mold, move: Move) -> Bool {
+// `seen` is the bell as the player saw it, which another window may have changed since. Returns
+// false if the move is refused.
+pub fn Tower.apply(edit self, seen: Bell, move: Move) -> Bool {
+  // No bell changes but the very one that the player saw.
+  claim every other: Mold { old @bell(other) == seen or @bell(other) == old @bell(other) }
+
+  spec mold = seen.mold
+
   // No move puts metal back, raises a tone or touches another bell.
   claim every ring in 0..ring_count { @bell(mold).depths[ring] >= old @bell(mold).depths[ring] }
   claim every tone: Tone { @bell(mold).cents(tone) <= old @bell(mold).cents(tone) }
@@ -58,7 +64,7 @@ pub fn Tower.apply(edit self, mold: Mold, move: Move) -> Bool {
 
   claim @bell(mold).is_hung == (before.is_hung or move == :hang)
 
-  edit bell = @bells[Int(mold)]
+  edit bell = @bells[Int(seen.mold)]
   match move {
     :cut(ring) => bell.cut(ring)
     :name(tone, ring) => bell.name(tone, ring)
@@ -67,11 +73,14 @@ pub fn Tower.apply(edit self, mold: Mold, move: Move) -> Bool {
 }
 
 // Melts a bell down and casts another in its mold. That's no undo, since the rings are all new.
-pub fn Tower.recast(edit self, mold: Mold, seed: Int) {
+pub fn Tower.recast(edit self, seen: Bell, seed: Int) {
+  claim every other: Mold { old @bell(other) == seen or @bell(other) == old @bell(other) }
+
+  spec mold = seen.mold
   claim @bell(mold) == Bell(mold, mold.cast(seed))
   claim every other: Mold { other == mold or @bell(other) == old @bell(other) }
 
-  @bells[Int(mold)] = Bell(mold, mold.cast(seed))
+  @bells[Int(seen.mold)] = Bell(seen.mold, seen.mold.cast(seed))
 }
 
 // The smallest bell that's still to be hung.
