@@ -35,6 +35,11 @@ pub live advice: Advice? = if @consultation is some((heard, said)) and heard == 
   none
 }
 
+// A bell as another window left it, if that stopped the last move in this one.
+var overtaken: Bell? = none
+
+pub live is_overtaken = @overtaken == @bell
+
 // Bells are the player's once they're shown, so they're saved without waiting for a move, and again
 // if the save is lost.
 task keep_tower {
@@ -57,13 +62,23 @@ fn set_damaged_save_aside() {
 
 fn new_seed() -> Int { Random.below(1 << 40) }
 
-fn apply(seen: Bell, move: Move) -> Bool { @saved_tower.change(it => it.apply(seen, move)) }
+fn apply(seen: Bell, move: Move) -> Bool {
+  is_done = @saved_tower.change(it => it.apply(seen, move))
+  note_outcome(seen, is_done)
+  is_done
+}
+
+fn note_outcome(seen: Bell, is_done: Bool) {
+  latest = @tower.bell(seen.mold)
+  @overtaken = if is_done or latest == seen { none } else { latest }
+}
 
 pub fn choose_bell(mold: Mold) {
   cut.stop()
   @saved_mold.set(mold)
   choose_ring(0)
   @strikes = 0
+  @overtaken = none
 }
 
 pub fn choose_ring(ring: Ring) {
@@ -115,12 +130,14 @@ fn agrees_to_hang(seen: Bell) -> Bool {
   )
 }
 
-// Another window may change the bell while a question is open, so this and `recast` note it first.
+// While a question is open, another window may change the bell or choose a different one. So this
+// and `recast` note the bell first, and go back to it after a yes.
 pub action hang() {
   skip if running
 
   seen = @bell
   if not seen.is_finished() and not await agrees_to_hang(seen) { return }
+  choose_bell(seen.mold)
   if not apply(seen, :hang) { return }
   strike()
 
@@ -144,9 +161,10 @@ pub action recast() {
 
   seen = @bell
   if not await agrees_to_melt(seen) { return }
+  choose_bell(seen.mold)
 
   seed = new_seed()
-  @saved_tower.change(it => it.recast(seen, seed))
-  choose_bell(seen.mold)
-  strike()
+  is_done = @saved_tower.change(it => it.recast(seen, seed))
+  note_outcome(seen, is_done)
+  if is_done { strike() }
 }

@@ -14,6 +14,8 @@
   text-wrap: balance;
 }
 
+.overtaken { color: var(--flat) }
+
 @media (max-width: 56rem) {
   .controls { gap: 0.35rem }
   .controls .main { padding-inline: 1rem }

@@ -36,6 +36,9 @@ view Controls(bell: Bell) {
 
 view Remarks(bell: Bell) {
   <div class="remarks" role="status">
+    if foundry.is_overtaken {
+      <p class="overtaken">"Nothing was done, since another window had changed this bell."</p>
+    }
     if judge(bell) is some(verdict) {
       <Result name={bell.mold.label} verdict={verdict}/>
       if foundry.tower.next_to_tune() is none { <Finale bells={foundry.tower.bells}/> }

@@ -46,8 +46,10 @@ pub fn Tower.apply(edit self, seen: Bell, move: Move) -> Bool {
   // It's still the same bell, whatever the move.
   claim @bell(mold).cast_as() == before.cast_as()
 
-  // Until it's hung, nothing is refused but a ninth cut.
-  claim result or before.is_hung or (move is :cut(ring) and before.depths[ring] == max_depth)
+  // Until it's hung, nothing that's meant for it is refused but a ninth cut.
+  claim if before == seen and not before.is_hung {
+    result or (move is :cut(ring) and before.depths[ring] == max_depth)
+  }
 
   // Only a cut takes metal, only naming changes a name, and only hanging hangs the bell.
   claim every ring: Ring {
@@ -62,9 +64,10 @@ pub fn Tower.apply(edit self, seen: Bell, move: Move) -> Bool {
     }
   }
 
-  claim @bell(mold).is_hung == (before.is_hung or move == :hang)
+  claim @bell(mold).is_hung == (before.is_hung or (result and move == :hang))
 
   edit bell = @bells[Int(seen.mold)]
+  if bell != seen { return false }
   match move {
     :cut(ring) => bell.cut(ring)
     :name(tone, ring) => bell.name(tone, ring)
@@ -73,14 +76,16 @@ pub fn Tower.apply(edit self, seen: Bell, move: Move) -> Bool {
 }
 
 // Melts a bell down and casts another in its mold. That's no undo, since the rings are all new.
-pub fn Tower.recast(edit self, seen: Bell, seed: Int) {
+// Returns false if the bell is no longer as the player saw it.
+pub fn Tower.recast(edit self, seen: Bell, seed: Int) -> Bool {
   claim every other: Mold { old @bell(other) == seen or @bell(other) == old @bell(other) }
+  claim result == (old @bell(seen.mold) == seen)
+  claim if result { @bell(seen.mold) == Bell(seen.mold, seen.mold.cast(seed)) }
 
-  spec mold = seen.mold
-  claim @bell(mold) == Bell(mold, mold.cast(seed))
-  claim every other: Mold { other == mold or @bell(other) == old @bell(other) }
-
-  @bells[Int(seen.mold)] = Bell(seen.mold, seen.mold.cast(seed))
+  mold = seen.mold
+  if @bell(mold) != seen { return false }
+  @bells[Int(mold)] = Bell(mold, mold.cast(seed))
+  true
 }
 
 // The smallest bell that's still to be hung.

@@ -41,6 +41,39 @@ test "a cut that's shown as safe doesn't go flat on top of one that the window m
   expect readings(tab) == "+52 −5 +47 +53 +51"
 }
 
+test "the page says why a move wasn't made, and takes it when it's made again" {
+  clicks = each<List<Text>>(
+    ["Cut ring 1"],
+    ["Ring 4 lowers the hum by 20"],
+    ["Hang the bell", "Hang it anyway"],
+    ["Recast", "Melt it down"],
+  )
+  tab = open_with(sample([4]))
+  missed = save_of(sample([4, 4]))
+  tab.store(:local, "tower", missed, is_heard: false)
+  for label in clicks { tab.click(label) }
+  expect tab.stored(:local, "tower") == missed and readings(tab) == "+12 +35 +47 +62 +51"
+  expect tab.is_visible("Nothing was done, since another window had changed this bell.")
+
+  for label in clicks { tab.click(label) }
+  expect tab.stored(:local, "tower") != missed and tab.count(css(".overtaken")) == 0
+}
+
+test "rubbing a name out doesn't bring back the news of an earlier refusal" {
+  tab = open_with(sample([4]))
+  tab.store(:local, "tower", save_of(sample([4, 4])), is_heard: false)
+  for count in [1, 0, 0] {
+    tab.click("Ring 4 lowers the hum by 20")
+    expect tab.count(css(".overtaken")) == count
+  }
+}
+
+test "a ninth cut isn't blamed on another window" {
+  tab = open_with(sample([1; 8]))
+  tab.press("c")
+  expect tab.count(css(".overtaken")) == 0
+}
+
 test "a yes shows the verdict on its own bell, though another window has chosen a different one" {
   tab = open_with(sample([], mold: :robin))
   other = open_tab("/")
