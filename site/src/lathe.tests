@@ -50,6 +50,22 @@ test "a cut that would spoil a sweet bell is marked on the button and the gauge"
   expect tab.texts(css(".risky")) == ["Cut ring 4"] and tab.texts(css(".too-far small")) == ["−20"]
 }
 
+test "a cut that would spoil a sweet bell is warned of, beside the news that it's sweet" {
+  // This is one cut from ring 5 short of true, and another from ring 8 would leave the quint at
+  // −18.
+  tab = open_with(sample([1, 1, 2, 3, 3, 3, 4, 4, 6, 6, 7, 8, 8]))
+  warning = "Careful! Another cut from ring 8 would take the quint flat for good."
+  cut_rings(tab, [8])
+  expect readings(tab) == "0 +3 +1 0 0"
+  expect says(tab, "That's a sweet chord!") and says(tab, warning)
+  name_rings(tab, [4, 1, 3, 8, 6])
+  expect says(tab, "The chord is sweet. Hang the bell.") and says(tab, warning)
+  tab.click("Ask the founder")
+  expect says(tab, "That's sweet already.") and says(tab, warning)
+  tab.click("Choose ring 2")
+  expect says(tab, "The chord is sweet.") and not says(tab, "Careful!")
+}
+
 test "trial cuts are called safe only while no ring has been cut twice" {
   tab = open_with(sample([4]))
   expect says(tab, "safe")
