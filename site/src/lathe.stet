@@ -42,10 +42,8 @@ view Remarks(bell: Bell) {
     if judge(bell) is some(verdict) {
       <Result name={bell.mold.label} verdict={verdict}/>
       if foundry.tower.next_to_tune() is none { <Finale bells={foundry.tower.bells}/> }
-    } else if foundry.advice is some(advice) {
-      <p>{wording.founders_words(advice)}</p>
     } else {
-      <p>{wording.guidance(bell, foundry.chosen_ring)}</p>
+      <p>{wording.remarks(bell, foundry.chosen_ring, foundry.advice)}</p>
     }
   </div>
 }

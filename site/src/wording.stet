@@ -2,7 +2,7 @@
 import ./bell { Bell }
 import ./casting { Ring }
 import ./founder { Advice }
-import ./stage { stage }
+import ./stage { is_known_to_go_flat, stage, tones_at_risk }
 import ./tones { Tone }
 
 // Joins words as in "hum, prime and quint".
@@ -20,8 +20,24 @@ pub fn unfinished_work(bell: Bell) -> Text {
   "It has {listed(faults)}. Once it's hung, the cuts and the names are final."
 }
 
+// What's said beside the Cut button. The founder's advice takes the place of the usual guidance.
+pub fn remarks(bell: Bell, chosen: Ring, advice: Advice?) -> Text {
+  // Whatever else is said, there's a warning of any cut that the notebook shows would spoil the
+  // bell.
+  spec is_spoiled = any tone: Tone { bell.tuning(tone) == :flat }
+  claim if not is_spoiled and (any tone: Tone { is_known_to_go_flat(bell, chosen, tone) }) {
+    result.ends_with(warning(chosen, tones_at_risk(bell, chosen)))
+  }
+
+  if advice is some(said) { founders_words(said) } else { guidance(bell, chosen) }
+}
+
+fn warning(ring: Ring, tones: [Tone]) -> Text {
+  "Careful! Another cut from ring {ring + 1} would take the {names(tones)} flat for good."
+}
+
 // What the player should know or do next.
-pub fn guidance(bell: Bell, chosen: Ring) -> Text {
+fn guidance(bell: Bell, chosen: Ring) -> Text {
   match stage(bell, chosen) {
     :fresh => "{bell.mold.label} is fresh from the mold. Strike it to hear its five tones clash, "
       + "then cut a ring and see which of them move."
@@ -29,8 +45,7 @@ pub fn guidance(bell: Bell, chosen: Ring) -> Text {
     :tuning => "Now bring every tone down into the green. Each ring drags other tones with it, "
       + "so leave room for the cuts to come."
     :worn => "Ring {chosen + 1} is too thin to cut again."
-    :at_risk(tones) =>
-      "Careful! Another cut from ring {chosen + 1} would take the {names(tones)} flat for good."
+    :at_risk(tones) => warning(chosen, tones)
     :spoiled(tones) => "The {names(tones)} went flat, and no cut can raise a tone. "
       + "Name the rings and hang it sour, or recast it."
     :naming => "That's a sweet chord! Now name the ring that governs each tone, in the notebook."
@@ -50,7 +65,7 @@ fn trial_note(bell: Bell) -> Text {
   }
 }
 
-pub fn founders_words(advice: Advice) -> Text {
+fn founders_words(advice: Advice) -> Text {
   words = match advice {
     :stop => "That's sweet already. You don't need me."
     :cut(ring) => "There's a sweet chord in it yet. Take a cut from ring {ring + 1}."
