@@ -26,12 +26,13 @@ test "the page says what to do at each stage" {
 test "a cut that would go flat is warned of, and owned up to" {
   tab = open_with(sample([1, 1, 4, 4, 4]))
   tab.click("Choose ring 4")
-  expect says(tab, "Another cut from ring 4 would take the hum flat")
+  expect tab.texts(css(".remarks"))
+    == ["Careful! Another cut from ring 4 would take the hum flat for good."]
   expect tab.count(css(".risky")) == 1
   tab.click("Choose ring 5")
   expect says(tab, "6 rings left to try.") and tab.count(css(".risky")) == 0
   cut_rings(tab, [4, 1])
-  expect says(tab, "The hum and prime went flat")
+  expect says(tab, "The hum and prime went flat") and not says(tab, "Careful!")
 }
 
 test "a cut to the very edge of the tolerance isn't warned of" {

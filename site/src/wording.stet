@@ -29,7 +29,13 @@ pub fn remarks(bell: Bell, chosen: Ring, advice: Advice?) -> Text {
     result.ends_with(warning(chosen, tones_at_risk(bell, chosen)))
   }
 
-  if advice is some(said) { founders_words(said) } else { guidance(bell, chosen) }
+  words = if advice is some(said) { founders_words(said) } else { guidance(bell, chosen) }
+  endangered = tones_at_risk(bell, chosen)
+  if endangered.is_empty() or stage(bell, chosen) is :spoiled(_) { return words }
+
+  // While the bell still needs cuts, the warning is all the guidance that there is.
+  caution = warning(chosen, endangered)
+  if words == caution { words } else { "{words} {caution}" }
 }
 
 fn warning(ring: Ring, tones: [Tone]) -> Text {
