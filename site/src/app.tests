@@ -63,6 +63,14 @@ test "the page fits a phone, with Cut in reach of the notebook" {
   expect 600.0 < tab.bounding_box("Cut ring 8").y < 680.0
 }
 
+test "in a narrow window, Tab doesn't leave a tone's button hidden behind the console" {
+  tab = open_with(sample(trial_cuts))
+  tab.resize(800, 600)
+  tab.press_in("Hear it in tune", "tab")
+  expect tab.is_focused("Hear the hum alone")
+  expect not tab.bounding_box("Hear the hum alone").overlaps(tab.bounding_box(css(".console")))
+}
+
 test "the game goes on when the browser won't save it" {
   tab = open_with(sample([]))
   tab.set_storage_full(true)
