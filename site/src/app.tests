@@ -71,6 +71,23 @@ test "in a narrow window, Tab doesn't leave a tone's button hidden behind the co
   expect not tab.bounding_box("Hear the hum alone").overlaps(tab.bounding_box(css(".console")))
 }
 
+test "every control on the bench is in sight when Tab reaches it" {
+  set_time_limit(120s)
+
+  // This bell is sweet and ring 1 is warned of, which makes the console tall.
+  tab = open_with(sample([1, 1, 3, 3, 3, 4, 4, 6, 6, 8, 8, 8]))
+  (width, height) = each((320, 568), (800, 600), (1024, 500))
+  tab.resize(width, height)
+  tab.focus(css("[role=tabpanel]"))
+  while not tab.is_focused("Hang the bell") {
+    tab.press("tab")
+    focused = tab.bounding_box(css(":focus"))
+    expect 0.0 < focused.y + focused.height / 2.0 < F64(height)
+    expect not focused.overlaps(tab.bounding_box(css(".console")))
+      or tab.count(css(".console :focus")) == 1
+  }
+}
+
 test "the game goes on when the browser won't save it" {
   tab = open_with(sample([]))
   tab.set_storage_full(true)
