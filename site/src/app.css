@@ -44,4 +44,7 @@ hgroup p { margin: 0; color: var(--ash) }
   h1 { font-size: 1.6rem }
   .tools { flex-wrap: wrap; justify-content: center }
   .bench { grid-template-columns: minmax(0, 1fr) }
+
+  /* This keeps the focus clear of the console, which sticks to the bottom of the window. */
+  .bench :global(:is(.desk, .picture) *) { scroll-margin-bottom: 15rem }
 }
