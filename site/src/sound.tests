@@ -61,3 +61,12 @@ test "a ringing bell is damped by the next sound, and by Mute" {
   tab.click(each("Hear it in tune", "Cut ring 1", "Mute"))
   expect Speaker.hush.calls.size == earlier + 1
 }
+
+test "a ringing bell is damped by Mute in another window" {
+  tab = open_with(sample([]))
+  tab.click("Strike")
+  earlier = Speaker.hush.calls.size
+  tab.store(:local, "muted", "true")
+  expect tab.attribute("Mute", "aria-pressed") == "true"
+  expect Speaker.hush.calls.size == earlier + 1
+}
