@@ -3,7 +3,7 @@ import storage
 import ./score { Wave }
 import ./speaker { Speaker }
 
-live saved_mute = storage.slot("muted", false)
+live saved_mute = storage.slot("muted", false, on.outside_change: Speaker.hush())
 pub live is_muted = @saved_mute.value
 
 pub fn toggle_mute() {
