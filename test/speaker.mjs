@@ -50,6 +50,11 @@ test("a stroke swells within 10 ms, but not at once, which would click", async (
   within(0.6, heard.peak(start, start + 0.01) / loudest, 1, "its first 10 ms");
 });
 
+test("the first stroke of a visit starts as loudly as a later one", async () => {
+  const heard = await record(robin, 11, [0, "Strike"], [10, "Strike"]);
+  within(0.95, heard.peak(0, 0.06) / heard.peak(10, 10.06), 1.05, "its share of the later one");
+});
+
 test("a tone dies away evenly, and is all but silent before it stops", async () => {
   // Robin's hum falls to a 500th in nine seconds, and its nominal in half that time.
   const heard = await record(robin, 10, [0, "Hear it in tune"]);
