@@ -55,6 +55,17 @@ test("the first stroke of a visit starts as loudly as a later one", async () => 
   within(0.95, heard.peak(0, 0.06) / heard.peak(10, 10.06), 1.05, "its share of the later one");
 });
 
+for (const label of ["Hear it in tune", "Hear the quint alone", "Ring the chime", "Cut ring 1"]) {
+  test(`"${label}" has the same shape when it's the first sound of a visit`, async () => {
+    const first = await record(robin, 1, [0, label]);
+    const later = await record(robin, 7, [0, "Hear the nominal alone"], [6, label]);
+    for (const at of [0.04, 0.08, 0.12, 0.2, 0.4]) {
+      const share = first.peak(at, at + 0.03) / later.peak(6 + at, 6.03 + at);
+      within(0.95, share, 1.05, `its share of a later one at ${at} s`);
+    }
+  });
+}
+
 test("a tone dies away evenly, and is all but silent before it stops", async () => {
   // Robin's hum falls to a 500th in nine seconds, and its nominal in half that time.
   const heard = await record(robin, 10, [0, "Hear it in tune"]);
