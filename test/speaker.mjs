@@ -40,12 +40,11 @@ for (const [mold, prime] of Object.entries(primes)) {
 }
 
 test("a stroke swells within 10 ms, but not at once, which would click", async () => {
-  // Chromium's limiter takes a moment to open when it's new, so this measures a second stroke.
-  const heard = await record(robin, 11, [0, "Strike"], [10, "Strike"]);
-  const loudest = heard.peak(10);
-  let start = 10;
+  const heard = await record(robin, 1, [0, "Strike"]);
+  const loudest = heard.peak();
+  let start = 0;
   while (heard.peak(start, start + 0.0001) === 0) start += 0.0001;
-  within(0.01, start - 10, 0.05, "the wait for the sound");
+  within(0.01, start, 0.05, "the wait for the sound");
   within(0, heard.peak(start, start + 0.0005) / loudest, 0.2, "its first half millisecond");
   within(0.6, heard.peak(start, start + 0.01) / loudest, 1, "its first 10 ms");
 });

@@ -50,14 +50,22 @@ fn replace_damper() {
 fn open_output() -> Output? {
   if @output is none and window.supports("AudioContext") {
     context = AudioContext()
-    limiter = DynamicsCompressorNode(context, threshold: -6, knee: 3, ratio: 20, attack: 0.001)
-    limiter.connect(context.destination)
-    @output = with_new_damper(context, limiter)
+    @output = with_new_damper(context, new_limiter(context))
   }
 
   out = try @output
   wake(out.context)
   out
+}
+
+fn new_limiter(context: AudioContext) -> DynamicsCompressorNode {
+  limiter = DynamicsCompressorNode(context, threshold: -6, knee: 3, ratio: 20, attack: 0.001)
+  limiter.connect(context.destination)
+
+  // Chromium's limiter starts shut, and at its usual pace would muffle the first sound.
+  limiter.release.set_value_at_time(0, context.current_time)
+  limiter.release.set_value_at_time(0.25, context.current_time + 0.03)
+  limiter
 }
 
 // A phone suspends the page's sound for a call or a locked screen, and doesn't start it again.
