@@ -3,7 +3,7 @@
 import assert from "node:assert/strict";
 import { test } from "node:test";
 import { inPage } from "./support/chromium.mjs";
-import { record } from "./support/recording.mjs";
+import { record, recordLouder } from "./support/recording.mjs";
 import { sample, saveWith } from "./support/samples.mjs";
 
 const primes = { wren: 493.88, robin: 440, curlew: 392, heron: 293.66, bittern: 196 };
@@ -109,6 +109,10 @@ test("hammering on Strike doesn't clip", async () => {
   const blows = Array.from({ length: 20 }, (_, i) => [i * 0.04, "Strike"]);
   const heard = await record(trueBells, 1, ...blows);
   within(0.2, heard.peak(), 0.9, "the peak");
+});
+
+test("the limiter keeps even a first stroke from clipping, at five times its level", async () => {
+  within(0.7, (await recordLouder(5, trueBells, 1, [0, "Strike"])).peak(), 1, "the peak");
 });
 
 test("a cut rasps high and softly, and has faded when the bell is struck", async () => {

@@ -6,13 +6,18 @@ const rate = 32000;
 
 // Runs in the page. Its sound is rendered into a buffer, and its clock and timers keep to that
 // buffer's time, so the recording doesn't depend on how fast the machine is.
-async function render(rate, seconds, steps) {
+async function render(rate, boost, seconds, steps) {
   const context = new OfflineAudioContext(1, rate * seconds, rate);
   const resume = context.resume.bind(context);
   let wakes = 0;
   context.resume = async () => void wakes++;
   window.AudioContext = function () {
     return context;
+  };
+
+  const ramp = AudioParam.prototype.linearRampToValueAtTime;
+  AudioParam.prototype.linearRampToValueAtTime = function (level, time) {
+    return ramp.call(this, level * boost, time);
   };
 
   const timers = new Set();
@@ -40,8 +45,11 @@ async function render(rate, seconds, steps) {
 }
 
 // Each step is a time, and then the label of a button to click.
-export async function record(saved, seconds, ...steps) {
-  const rendered = await inPage(saved, render, rate, seconds, steps);
+export const record = (saved, seconds, ...steps) => recordLouder(1, saved, seconds, ...steps);
+
+// Each wave swells to `boost` times the level that the page asks for.
+export async function recordLouder(boost, saved, seconds, ...steps) {
+  const rendered = await inPage(saved, render, rate, boost, seconds, steps);
   const samples = rendered.samples.split(",").map(Number);
   const between = (from, to) => samples.slice(Math.round(from * rate), Math.round(to * rate));
 
