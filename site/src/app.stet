@@ -1,4 +1,5 @@
 import icons { Icon }
+import json
 import widgets/dialog
 import widgets/tabs
 import widgets/tooltips
@@ -28,6 +29,9 @@ claim before foundry.apply(seen, move) {
     or (foundry.agrees_to_hang(seen) returned true and dialog.confirm returned true)
 }
 
+// Nothing gets round that yes by making new bells, other than the five that the page opens with.
+claim never uses Bell.new except [Tower.recast, foundry.shown_tower]
+
 // Nothing peeks at a bell by cutting or hanging a copy of it, but the founder when she's asked.
 claim never uses Bell.cut except [foundry.apply, foundry.ask_founder]
 claim never uses Bell.hang except [foundry.apply]
@@ -35,6 +39,9 @@ claim never uses Bell.hang except [foundry.apply]
 // A casting is only asked about by way of the methods that secrets.stet covers.
 claim never uses Casting.governor except [Bell.answer]
 claim never uses Casting.drop except [Bell.measured, Bell.cents, Bell.fresh_cents]
+
+// A bell's JSON has its whole casting, so only the saves may write any.
+claim never uses json.encode except [foundry.saved_tower, foundry.saved_mold, sound.saved_mute]
 
 view Page() {
   <main class="foundry dark" on.keydown={keys.press(event)}>
