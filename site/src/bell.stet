@@ -106,6 +106,7 @@ pub fn Bell.cut(edit self, ring: Ring) -> Bool {
 // How far a cut from this ring lowers this tone, which is only known once the ring has been cut.
 pub fn Bell.measured(self, ring: Ring, tone: Tone) -> Int? {
   claim (result is none) == (@depths[ring] == 0)
+  claim if result is some(cents) { cents == @drop(ring, tone) }
 
   if @depths[ring] == 0 { return none }
   @casting.drop(ring, tone)
