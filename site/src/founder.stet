@@ -6,7 +6,16 @@ import ./tones { Tone, tone_count }
 
 part proofs/founder
 
-pub type Advice = stop | cut(Ring) | hopeless
+// The first two are for a bell that isn't sweet, and the rest for one that is.
+pub type Advice = cut(Ring) | hopeless | refine(Ring) | only_sweet | dead_true
+
+// The ring that she says to cut.
+pub fn Advice.ring(self) -> Ring? {
+  match self {
+    :cut(ring) | :refine(ring) => ring
+    :hopeless | :only_sweet | :dead_true => none
+  }
+}
 
 const rings: [Ring; ring_count] = [0, 1, 2, 3, 4, 5, 6, 7]
 
@@ -24,24 +33,31 @@ pub fn advise(bell: Bell) -> Advice {
   claim terminates
   claim never panics except ["deep recursion"]
 
-  claim (result == :stop) == bell.is_sweet()
+  claim (result is :refine(_) | :only_sweet | :dead_true) == bell.is_sweet()
+  claim (result == :dead_true) == bell.is_true()
+  claim bell.is_hung or (result == :only_sweet) == (bell.is_sweet() and not bell.can_end_within(0))
   claim bell.is_hung or (result == :hopeless) == not bell.can_end_within(bell.mold.tolerance)
 
   // Her cut never costs a star that could still have been won.
-  claim if not bell.is_hung and result is :cut(ring) {
+  claim if not bell.is_hung and result is :cut(ring) | :refine(ring) {
     bell.can_cut(ring)
       and after_cut(bell, ring).can_end_within(bell.mold.tolerance)
       and if bell.can_end_within(0) { after_cut(bell, ring).can_end_within(0) }
   }
 
-  if bell.is_sweet() { return :stop }
+  if bell.is_true() { return :dead_true }
+  if bell.is_sweet() { return :refine(next_cut(bell, 0) else return :only_sweet) }
 
   // A route that's only sweet may take metal that a true one needs, so it's the second choice.
-  route = plan(bell, 0) else plan(bell, bell.mold.tolerance) else return :hopeless
+  :cut(next_cut(bell, 0) else next_cut(bell, bell.mold.tolerance) else return :hopeless)
+}
+
+// A cut on the way to bringing every tone within the margin, if there's a way.
+fn next_cut(bell: Bell, margin: Margin) -> Ring? {
+  route = try plan(bell, margin)
   deepest = rings.max_by(ring => route[ring]) else panic("a bell has rings")
-  proof deepest_cut_keeps_the_goal(bell, route, deepest, 0)
-  proof deepest_cut_keeps_the_goal(bell, route, deepest, bell.mold.tolerance)
-  :cut(deepest)
+  proof deepest_cut_keeps_the_goal(bell, route, deepest, margin)
+  deepest
 }
 
 fn plan(bell: Bell, tolerance: Margin) -> List<Int>? {

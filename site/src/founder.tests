@@ -1,15 +1,17 @@
 import random
 import tasks
 import ./molds { Mold }
-import ./samples { sample, sample_casting, trial_cuts, true_cuts }
+import ./samples { nearly_there, sample, sample_casting, trial_cuts, true_cuts }
 
-expect advise(sample(true_cuts)) == :stop
+expect advise(sample(true_cuts)) == :dead_true
+expect advise(sample(nearly_there + [2, 7])) == :refine(4)
+expect advise(sample(nearly_there + [2, 7, 7])) == :only_sweet
 expect advise(sample([4, 4, 4, 4])) == :hopeless
 
 // Takes each cut that she names, and gives the rings' numbers as the page shows them.
 fn follow(edit bell: Bell) -> List<Int> {
   var numbers = List<Int>()
-  while advise(bell) is :cut(ring) {
+  while advise(bell).ring() is some(ring) {
     expect bell.cut(ring)
     numbers.push(ring + 1)
   }
@@ -22,6 +24,22 @@ test "after the trials, she names just the seven cuts that put every tone at 0" 
   expect chord(bell) == [26, 20, 30, 39, 24]
   expect follow(edit bell).sorted() == [1, 3, 3, 4, 6, 8, 8]
   expect chord(bell) == [0, 0, 0, 0, 0]
+}
+
+test "she leads a sweet bell on to 0, by rings that haven't been tried" {
+  var bell = sample(nearly_there)
+  expect chord(bell) == [3, 3, 1, 2, 4]
+  expect follow(edit bell).sorted() == [2, 5, 7]
+  expect chord(bell) == [0, 0, 0, 0, 0]
+}
+
+test "she hears that 0 is out of reach, though no tone is below it" {
+  // Ring 2 has two added steps here, and a second cut from ring 7 leaves the hum odd.
+  var made = sample_casting
+  made.spare[1] = 2
+  made.responses[3].pulls[6] = 0
+  bell = sample(nearly_there + [5, 7, 7], casting: made)
+  expect chord(bell) == [3, 0, 0, 0, 8] and advise(bell) == :only_sweet
 }
 
 test "she lets one ring make up for another that has lost more than its added metal" {
@@ -43,10 +61,10 @@ test "she still sweetens a bell that can't reach 0" {
   expect bell.is_sweet()
 }
 
-test "following her sweetens any fresh bell, and leaves 0 in reach" (mold: Mold, seed: Int) {
+test "following her makes any fresh bell dead true" (mold: Mold, seed: Int) {
   var bell = Bell(mold, mold.cast(seed))
   _ = follow(edit bell)
-  expect bell.is_sweet() and can_be_true(bell)
+  expect chord(bell) == [0, 0, 0, 0, 0]
 }
 
 // Tries every way to go on cutting, by really cutting.
@@ -84,11 +102,13 @@ test "she gives up on just the bells that no cuts can save" (mold: Mold, seed: I
 test "no cut that she names puts a star out of reach" (mold: Mold, seed: Int, may_overcut: Bool) {
   var bell = nearly_tuned(mold, seed, may_overcut)
   could_be_true = can_be_true(bell)
-  while advise(bell) is :cut(ring) {
+  while advise(bell).ring() is some(ring) {
     expect bell.cut(ring)
     expect can_be_sweet(bell)
     expect can_be_true(bell) == could_be_true
   }
+
+  expect bell.is_true() == could_be_true
 }
 
 // Fails if she takes longer than this over them all. In a test that time is counted in calls and
@@ -118,5 +138,5 @@ test "she's quick when a cut too many makes her rule out every way to 0" {
     sample(List.filled(made.spare[ring] + 1, ring + 1), mold: :bittern, casting: made)
   })
 
-  expect not advise_within(250ms, bells).has(:stop)
+  expect advise_within(250ms, bells).all(advice => advice is :cut(_) | :hopeless)
 }

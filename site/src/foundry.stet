@@ -89,7 +89,7 @@ pub fn choose_ring(ring: Ring) {
 
 pub fn ask_founder() {
   said = founder.advise(@bell)
-  if said is :cut(ring) { choose_ring(ring) }
+  if said.ring() is some(ring) { choose_ring(ring) }
   @consultation = (@bell, said)
 }
 

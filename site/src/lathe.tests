@@ -1,12 +1,14 @@
 import test_tabs { BrowserTab, css, wait }
 import ./molds { Mold }
-import ./samples { sample, trial_cuts, true_cuts }
+import ./samples { nearly_there, sample, trial_cuts, true_cuts }
 import ./speaker { Speaker }
 import ./visits { SilentSpeaker, cut_rings, name_rings, open_with, readings }
 
 with test_tabs, Speaker = SilentSpeaker {}
 
 fn says(tab: BrowserTab, words: Str) -> Bool { tab.has_text(css(".remarks"), words) }
+
+fn says_only(tab: BrowserTab, words: Text) -> Bool { tab.texts(css(".remarks")) == [words] }
 
 test "the page says what to do at each stage" {
   tab = open_with(sample([]))
@@ -61,8 +63,6 @@ test "a cut that would spoil a sweet bell is warned of, beside the news that it'
   expect says(tab, "That's a sweet chord!") and says(tab, warning)
   name_rings(tab, [4, 1, 3, 8, 6])
   expect says(tab, "The chord is sweet. Hang the bell.") and says(tab, warning)
-  tab.click("Ask the founder")
-  expect says(tab, "That's sweet already.") and says(tab, warning)
   tab.click("Choose ring 2")
   expect says(tab, "The chord is sweet.") and not says(tab, "Careful!")
 }
@@ -88,7 +88,7 @@ test "the founder points to a ring without cutting it, and her words go once it'
   tab.click("Cut ring 6")
   expect not says(tab, "The founder listens.")
   tab.click("Ask the founder")
-  expect says(tab, "The founder listens. “That's sweet already.")
+  expect says(tab, "The founder listens. “That's dead true.")
 }
 
 test "asking the founder again gives the same ring, and takes no metal" {
@@ -110,10 +110,53 @@ test "following the founder after the trials wins three stars" {
   }
 
   tab.click("Ask the founder")
-  expect says(tab, "That's sweet already.") and readings(tab) == "0 0 0 0 0"
+  expect says(tab, "That's dead true.") and readings(tab) == "0 0 0 0 0"
   name_rings(tab, [4, 1, 3, 8, 6])
   tab.click("Hang the bell")
   expect tab.texts(css(".stars")) == ["★★★"]
+}
+
+test "the founder leads a sweet bell on until it's dead true" {
+  tab = open_with(sample(nearly_there))
+  var pressed = List<Text>()
+  for _ in 0..3 {
+    tab.click("Ask the founder")
+    expect says(tab, "It's sweet, but it can ring dead true.")
+    pressed += tab.texts(css(".controls .main"))
+    tab.click(css(".controls .main"))
+    wait(1s)
+  }
+
+  expect pressed.sorted() == ["Cut ring 2", "Cut ring 5", "Cut ring 7"]
+  expect readings(tab) == "0 0 0 0 0"
+  tab.click("Ask the founder")
+  expect says_only(tab, "The founder listens. “That's dead true. You don't need me.”")
+}
+
+test "the founder chooses an untried ring for the last cut, and its figures stay hidden" {
+  tab = open_with(sample(nearly_there + [2, 7]))
+  expect readings(tab) == "0 +3 +1 0 0" and says(tab, "Careful! Another cut from ring 1")
+  tab.click("Ask the founder")
+  expect says_only(
+    tab,
+    "The founder listens. “It's sweet, but it can ring dead true. Take a cut from ring 5.”",
+  )
+  expect tab.texts(css(".controls .main")) == ["Cut ring 5"] and tab.count(css(".risky")) == 0
+  expect tab.texts(css(".figure"))[20..25].join(" ") == "? ? ? ? ?"
+}
+
+test "the founder says when a sweet bell can't be made true, and a warning follows her words" {
+  tab = open_with(sample(nearly_there + [2, 7, 7]))
+  (number, tone) = each((1, "prime"), (8, "quint"))
+  tab.click("Choose ring {number}")
+  tab.click("Ask the founder")
+  expect readings(tab) == "−1 +3 +1 −2 0"
+  expect tab.texts(css(".controls .main")) == ["Cut ring {number}"]
+  expect says_only(
+    tab,
+    "The founder listens. “That's sweet, and no cuts will make it dead true.” "
+      + "Careful! Another cut from ring {number} would take the {tone} flat for good.",
+  )
 }
 
 test "the founder gives up on a bell with a flat tone" {

@@ -73,9 +73,11 @@ fn trial_note(bell: Bell) -> Text {
 
 fn founders_words(advice: Advice) -> Text {
   words = match advice {
-    :stop => "That's sweet already. You don't need me."
     :cut(ring) => "There's a sweet chord in it yet. Take a cut from ring {ring + 1}."
     :hopeless => "No cuts will sweeten this one now. Hang it sour, or recast it."
+    :refine(ring) => "It's sweet, but it can ring dead true. Take a cut from ring {ring + 1}."
+    :only_sweet => "That's sweet, and no cuts will make it dead true."
+    :dead_true => "That's dead true. You don't need me."
   }
 
   "The founder listens. “{words}”"

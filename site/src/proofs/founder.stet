@@ -221,9 +221,9 @@ fn route_to(bell: Bell, depths: [Depth; ring_count]) -> List<Int> {
   List.filled_by(ring_count, ring => depths[ring] - bell.depths[ring])
 }
 
-// A bell that isn't sweet needs some cut, so the route's deepest is a real one.
+// A bell that isn't yet within the margin needs some cut, so the route's deepest is a real one.
 proof fn deepest_cut_keeps_the_goal(bell: Bell, route: [Int], deepest: Ring, margin: Int) {
-  require not bell.is_sweet() and margin <= bell.mold.tolerance
+  require not bell.ends_within(bell.depths, margin) and margin <= bell.mold.tolerance
   require route.size == ring_count and every ring in 0..ring_count { route[ring] <= route[deepest] }
   claim every depths: [Depth; ring_count] {
     if not bell.is_hung and leads_to(bell, route, depths) and bell.ends_within(depths, margin) {
