@@ -6,6 +6,9 @@ import ./visits { SilentSpeaker, cut_rings, name_rings, open_with, readings }
 
 with test_tabs, Speaker = SilentSpeaker {}
 
+const hang_or_ask =
+  "The chord is sweet. " + "Hang the bell, or ask the founder whether it can ring dead true."
+
 fn says(tab: BrowserTab, words: Str) -> Bool { tab.has_text(css(".remarks"), words) }
 
 fn says_only(tab: BrowserTab, words: Text) -> Bool { tab.texts(css(".remarks")) == [words] }
@@ -22,7 +25,16 @@ test "the page says what to do at each stage" {
   name_rings(tab, [4, 1, 3, 8, 6])
   expect says(tab, "Every tone is dead true.")
   cut_rings(tab, [2])
-  expect says(tab, "The chord is sweet. Hang the bell.")
+  expect says(tab, hang_or_ask)
+}
+
+test "a sweet, named bell gets the same words and no question, whether or not 0 is in reach" {
+  tab = open_with(sample(nearly_there + each<List<Int>>([2, 7], [2, 7, 7])))
+  name_rings(tab, [4, 1, 3, 8, 6])
+  tab.click("Choose ring 2")
+  expect says_only(tab, hang_or_ask)
+  tab.click("Hang the bell")
+  expect tab.texts(css(".stars")) == ["★★☆"]
 }
 
 test "a cut that would go flat is warned of, and owned up to" {
@@ -62,7 +74,7 @@ test "a cut that would spoil a sweet bell is warned of, beside the news that it'
   expect readings(tab) == "0 +3 +1 0 0"
   expect says(tab, "That's a sweet chord!") and says(tab, warning)
   name_rings(tab, [4, 1, 3, 8, 6])
-  expect says(tab, "The chord is sweet. Hang the bell.") and says(tab, warning)
+  expect says(tab, hang_or_ask) and says(tab, warning)
   tab.click("Choose ring 2")
   expect says(tab, "The chord is sweet.") and not says(tab, "Careful!")
 }

@@ -56,7 +56,8 @@ fn guidance(bell: Bell, chosen: Ring) -> Text {
       + "Name the rings and hang it sour, or recast it."
     :naming => "That's a sweet chord! Now name the ring that governs each tone, in the notebook."
     :finished if bell.is_true() => "Every tone is dead true. Hang the bell!"
-    :finished => "The chord is sweet. Hang the bell."
+    :finished =>
+      "The chord is sweet. " + "Hang the bell, or ask the founder whether it can ring dead true."
   }
 }
 
