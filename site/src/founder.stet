@@ -52,8 +52,35 @@ pub fn advise(bell: Bell) -> Advice {
   :cut(next_cut(bell, 0) else next_cut(bell, bell.mold.tolerance) else return :hopeless)
 }
 
+// The bell once the player has taken each cut that she names. The page never calls this.
+pub fn after_following(first: Bell) -> Bell {
+  require not first.is_hung
+
+  // Trusting her loses no star that was in reach when she was first asked.
+  claim terminates
+  claim if first.can_end_within(0) { result.is_true() }
+  claim if first.can_end_within(first.mold.tolerance) { result.is_sweet() }
+
+  var bell = first
+  while advise(bell).ring() is some(ring) {
+    invariant not bell.is_hung and bell.mold == first.mold
+    invariant if first.can_end_within(0) { bell.can_end_within(0) }
+    invariant if first.can_end_within(first.mold.tolerance) {
+      bell.can_end_within(bell.mold.tolerance)
+    }
+
+    decreases ring_count * max_depth - bell.cut_count()
+
+    bell = after_cut(bell, ring)
+  }
+
+  bell
+}
+
 // A cut on the way to bringing every tone within the margin, if there's a way.
 fn next_cut(bell: Bell, margin: Margin) -> Ring? {
+  proved require margin <= bell.mold.tolerance and not bell.ends_within(bell.depths, margin)
+
   route = try plan(bell, margin)
   deepest = rings.max_by(ring => route[ring]) else panic("a bell has rings")
   proof deepest_cut_keeps_the_goal(bell, route, deepest, margin)

@@ -6,6 +6,7 @@ import ./score
 import ./stage { stage, tones_at_risk }
 import ./tones { Tone }
 import ./verdict { judge }
+import ./wording { remarks }
 
 // Two bells that have had the same moves, sound the same, and answered each cut alike. They may
 // differ in their uncut rings, in their spare metal, and in which ring governs each tone.
@@ -56,6 +57,7 @@ pub proof fn no_guidance_tells_them_apart(one: Bell, other: Bell, chosen: Ring) 
   claim one.is_finished() == other.is_finished()
   claim tones_at_risk(one, chosen) == tones_at_risk(other, chosen)
   claim stage(one, chosen) == stage(other, chosen)
+  claim remarks(one, chosen, none) == remarks(other, chosen, none)
 }
 
 pub proof fn no_sound_tells_them_apart(one: Bell, other: Bell, tone: Tone) {
