@@ -20,51 +20,17 @@ const server = createServer(async (request, response) => {
 await once(server.listen(0, "127.0.0.1"), "listening");
 const address = `http://127.0.0.1:${server.address().port}/`;
 
-// It goes by the same variables as Stet's own page tests.
-const profile = await mkdtemp(join(tmpdir(), "bell-"));
-const flags = ["--headless", "--remote-debugging-pipe", `--user-data-dir=${profile}`];
-if (process.env.STET_NO_BROWSER_SANDBOX === "1") flags.push("--no-sandbox");
-const browser = spawn(process.env.CHROME_PATH ?? process.env.CHROME ?? "chromium", flags, {
-  stdio: ["ignore", "ignore", "ignore", "pipe", "pipe"],
-  timeout: 300_000,
-});
-const exited = once(browser, "exit");
-
-// The DevTools protocol is JSON, with a zero byte after each message.
-const waiting = new Map();
-let lastId = 0;
-let unread = "";
-browser.stdio[4].setEncoding("utf8").on("data", (text) => {
-  const messages = (unread + text).split("\0");
-  unread = messages.pop();
-  for (const reply of messages.map((message) => JSON.parse(message))) {
-    waiting.get(reply.id ?? reply.method)?.(reply);
-  }
-});
-
-function next(key) {
-  const quit = exited.then(() => ({ error: "Chromium quit" }));
-  return Promise.race([new Promise((resolve) => waiting.set(key, resolve)), quit]);
-}
-
-async function send(method, params, sessionId) {
-  const id = ++lastId;
-  browser.stdio[3].write(JSON.stringify({ id, method, params, sessionId }) + "\0");
-  const { result, error } = await next(id);
-  assert.ifError(error);
-  return result;
-}
+const profiles = await mkdtemp(join(tmpdir(), "bell-"));
+const browsers = [];
 
 after(async () => {
-  browser.kill();
-  await exited;
+  await Promise.all(browsers.map((browser) => browser.kill()));
   server.close();
-  await rm(profile, { recursive: true, force: true, maxRetries: 10 });
+  await rm(profiles, { recursive: true, force: true, maxRetries: 10 });
 });
 
 // Runs in the page, before its own script.
 function prepare(saved) {
-  localStorage.clear();
   for (const [key, value] of Object.entries(saved)) localStorage[key] = JSON.stringify(value);
 
   window.click = (label) =>
@@ -81,23 +47,92 @@ function prepare(saved) {
   };
 }
 
-// Opens the page with these values saved, and returns what `steps(...args)` returns there.
-export async function inPage(saved, steps, ...args) {
-  const { targetId } = await send("Target.createTarget", { url: "about:blank" });
-  const { sessionId } = await send("Target.attachToTarget", { targetId, flatten: true });
-  const tell = (method, params) => send(method, params, sessionId);
+// Starts a browser, which has whatever an earlier one with this profile's name left on the disk.
+export function launch(profile) {
+  // It goes by the same variables as Stet's own page tests.
+  const folder = join(profiles, profile);
+  const flags = ["--headless", "--remote-debugging-pipe", `--user-data-dir=${folder}`];
+  if (process.env.STET_NO_BROWSER_SANDBOX === "1") flags.push("--no-sandbox");
+  const browser = spawn(process.env.CHROME_PATH ?? process.env.CHROME ?? "chromium", flags, {
+    stdio: ["ignore", "ignore", "ignore", "pipe", "pipe"],
+    timeout: 300_000,
+    detached: true,
+  });
+  const exited = once(browser, "exit");
 
-  await tell("Page.enable");
-  await tell("Page.addScriptToEvaluateOnNewDocument", {
-    source: `(${prepare})(${JSON.stringify(saved)})`,
+  // The DevTools protocol is JSON, with a zero byte after each message.
+  const waiting = new Map();
+  let lastId = 0;
+  let unread = "";
+  browser.stdio[4].setEncoding("utf8").on("data", (text) => {
+    const messages = (unread + text).split("\0");
+    unread = messages.pop();
+    for (const reply of messages.map((message) => JSON.parse(message))) {
+      waiting.get(reply.id ?? reply.method)?.(reply);
+    }
   });
-  await Promise.all([next("Page.loadEventFired"), tell("Page.navigate", { url: address })]);
-  const { result, exceptionDetails } = await tell("Runtime.evaluate", {
-    expression: `until(".cents").then(() => (${steps})(...${JSON.stringify(args)}))`,
-    awaitPromise: true,
-    returnByValue: true,
-  });
-  await send("Target.closeTarget", { targetId });
-  assert.ifError(exceptionDetails?.exception.description);
-  return result.value;
+
+  function next(key) {
+    const quit = exited.then(() => ({ error: "Chromium quit" }));
+    return Promise.race([new Promise((resolve) => waiting.set(key, resolve)), quit]);
+  }
+
+  async function send(method, params, sessionId) {
+    const id = ++lastId;
+    browser.stdio[3].write(JSON.stringify({ id, method, params, sessionId }) + "\0");
+    const { result, error } = await next(id);
+    assert.ifError(error);
+    return result;
+  }
+
+  // Opens the page in a new tab. If `saved` is given, its values replace all that the site has stored.
+  async function open(saved) {
+    const { targetId } = await send("Target.createTarget", { url: "about:blank" });
+    const { sessionId } = await send("Target.attachToTarget", { targetId, flatten: true });
+    const tell = (method, params) => send(method, params, sessionId);
+
+    if (saved) await tell("Storage.clearDataForOrigin", { origin: address, storageTypes: "all" });
+    await tell("Page.enable");
+    await tell("Page.addScriptToEvaluateOnNewDocument", {
+      source: `(${prepare})(${JSON.stringify(saved ?? {})})`,
+    });
+    await Promise.all([next("Page.loadEventFired"), tell("Page.navigate", { url: address })]);
+
+    // Waits for the bells, and returns what `steps(...args)` returns in the page.
+    async function run(steps, ...args) {
+      const { result, exceptionDetails } = await tell("Runtime.evaluate", {
+        expression: `until(".cents").then(() => (${steps})(...${JSON.stringify(args)}))`,
+        awaitPromise: true,
+        returnByValue: true,
+      });
+      assert.ifError(exceptionDetails?.exception.description);
+      return result.value;
+    }
+
+    // This waits until the page has gone, since one that's open saves its bells again if they're lost.
+    const close = () =>
+      Promise.all([next("Target.detachedFromTarget"), send("Target.closeTarget", { targetId })]);
+
+    return { run, close };
+  }
+
+  // Ends all of its processes at once, so that none of them can finish saving.
+  async function kill() {
+    if (browser.exitCode === null && browser.signalCode === null) {
+      process.kill(-browser.pid, "SIGKILL");
+    }
+    await exited;
+  }
+
+  browsers.push({ kill });
+  return { open, kill };
+}
+
+let shared;
+
+// Opens the page with just these values saved, and returns what `steps(...args)` returns there.
+export async function inPage(saved, steps, ...args) {
+  shared ??= launch("shared");
+  const tab = await shared.open(saved);
+  return tab.run(steps, ...args).finally(tab.close);
 }

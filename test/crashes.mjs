@@ -1,0 +1,90 @@
+#!/usr/bin/env node
+// Kills a real browser three seconds after a move, and reads what the next visit shows.
+import assert from "node:assert/strict";
+import { test } from "node:test";
+import { setTimeout as sleep } from "node:timers/promises";
+import { launch } from "./support/chromium.mjs";
+import { saveWith } from "./support/samples.mjs";
+
+// Runs in the page, and returns what it shows of each bell, from Wren to Bittern.
+async function tower() {
+  const all = (selector) => [...document.querySelectorAll(selector)];
+  const bells = [];
+  for (const tab of all("[role=tab]")) {
+    tab.click();
+    await until(`[role=tab]:nth-child(${bells.length + 1})[aria-selected=true]`);
+    bells.push({
+      readings: all(".cents").map((cents) => cents.textContent).join(" "),
+      names: all(".guesses select").map((name) => name.selectedOptions[0].text).join(" "),
+      stars: tab.querySelector(".stars")?.textContent ?? "",
+    });
+  }
+  return bells;
+}
+
+// Runs in the page. The pause lets it draw the next button.
+async function press(...labels) {
+  for (const label of labels) {
+    await new Promise((resolve) => setTimeout(resolve, 50));
+    click(label);
+  }
+}
+
+// Returns the bells at the next visit, and checks that the visit after that has the same ones.
+async function afterKilling(browser, profile) {
+  await sleep(3000);
+  await browser.kill();
+
+  const restarted = launch(profile);
+  const tab = await restarted.open();
+  const bells = await tab.run(tower);
+  await tab.close();
+  assert.deepEqual(await (await restarted.open()).run(tower), bells);
+  await restarted.kill();
+  return bells;
+}
+
+test("the first five bells outlast a killed browser, though none was cut", async () => {
+  const browser = launch("first");
+  const shown = await (await browser.open()).run(tower);
+  assert.equal(shown.length, 5);
+  assert.deepEqual(await afterKilling(browser, "first"), shown);
+});
+
+test("an older build's save opens, and a cut from it outlasts a killed browser", async () => {
+  const browser = launch("cut");
+  const guesses = [3, null, null, null, null];
+  const tab = await browser.open(saveWith("wren", { depths: [0, 0, 0, 1, 0, 0, 0, 0], guesses }));
+  const wren = { readings: "+32 +39 +47 +62 +51", names: "4 ? ? ? ?", stars: "" };
+  assert.deepEqual((await tab.run(tower))[0], wren);
+
+  await tab.run(press, "Wren", "Choose ring 4", "Cut ring 4");
+  const [kept] = await afterKilling(browser, "cut");
+  assert.deepEqual(kept, { ...wren, readings: "+12 +35 +47 +62 +51" });
+});
+
+test("a bell's last cuts, its names and its stars outlast a killed browser", async () => {
+  const browser = launch("stars");
+  const tab = await browser.open(saveWith("wren", { depths: [2, 0, 3, 2, 0, 2, 0, 3] }));
+  await tab.run(
+    press,
+    ...[2, 5, 7].flatMap((number) => [`Choose ring ${number}`, `Cut ring ${number}`]),
+    "Ring 4 lowers the hum by 20",
+    "Ring 1 lowers the prime by 16",
+    "Ring 3 lowers the tierce by 14",
+    "Ring 8 lowers the quint by 18",
+    "Ring 6 lowers the nominal by 22",
+    "Hang the bell",
+  );
+  const [{ readings, stars }] = await afterKilling(browser, "stars");
+  assert.deepEqual([readings, stars], ["0 0 0 0 0", "★★★"]);
+});
+
+test("a recast outlasts a killed browser", async () => {
+  const browser = launch("recast");
+  const tab = await browser.open(saveWith("wren", { depths: [2, 0, 3, 2, 0, 2, 0, 3] }));
+  await tab.run(press, "Recast", "Melt it down");
+  const shown = await tab.run(tower);
+  assert.notEqual(shown[0].readings, "+3 +3 +1 +2 +4");
+  assert.deepEqual(await afterKilling(browser, "recast"), shown);
+});
