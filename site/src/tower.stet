@@ -8,7 +8,8 @@ import ./tones { Tone }
 // Everything that the player can do to a bell, short of melting it down.
 pub type Move = cut(Ring) | name(tone: Tone, ring: Ring?) | hang
 
-pub type Tower { pub readonly bells: List<Bell> }
+// `changes` counts the moves and recasts, which tells the later of two saves.
+pub type Tower { pub readonly bells: List<Bell>, pub readonly changes: Size = 0 }
   claim @bells.size == Mold.all.size
   claim every i in 0..@bells.size { Int(@bells[i].mold) == i }
 
@@ -16,6 +17,7 @@ pub Tower is Json
 
 pub fn Tower.new(seed: Int) -> Tower {
   claim every mold: Mold { result.bell(mold) == Bell(mold, mold.cast(seed)) }
+  claim result.changes == 0
 
   Tower { bells: Mold.all.map(mold => Bell(mold, mold.cast(seed))) }
 }
@@ -31,6 +33,7 @@ pub fn Tower.bell(self, mold: Mold) -> Bell {
 pub fn Tower.apply(edit self, seen: Bell, move: Move) -> Bool {
   // No bell changes but the very one that the player saw.
   claim every other: Mold { old @bell(other) == seen or @bell(other) == old @bell(other) }
+  claim @changes == old @changes + Int(result)
 
   spec mold = seen.mold
 
@@ -68,11 +71,14 @@ pub fn Tower.apply(edit self, seen: Bell, move: Move) -> Bool {
 
   edit bell = @bells[Int(seen.mold)]
   if bell != seen { return false }
-  match move {
+  is_done = match move {
     :cut(ring) => bell.cut(ring)
     :name(tone, ring) => bell.name(tone, ring)
     :hang => bell.hang()
   }
+
+  if is_done { @changes += 1 }
+  is_done
 }
 
 // Melts a bell down and casts another in its mold. That's no undo, since the rings are all new.
@@ -81,10 +87,12 @@ pub fn Tower.recast(edit self, seen: Bell, seed: Int) -> Bool {
   claim every other: Mold { old @bell(other) == seen or @bell(other) == old @bell(other) }
   claim result == (old @bell(seen.mold) == seen)
   claim if result { @bell(seen.mold) == Bell(seen.mold, seen.mold.cast(seed)) }
+  claim @changes == old @changes + Int(result)
 
   mold = seen.mold
   if @bell(mold) != seen { return false }
   @bells[Int(mold)] = Bell(mold, mold.cast(seed))
+  @changes += 1
   true
 }
 

@@ -1,4 +1,5 @@
 import ./samples { sample }
+import ./visits { save_of }
 
 test "a save with its bells out of order, or a number out of range, isn't read" {
   saved = json.encode(Tower { bells: Mold.all.map(mold => sample([4], mold: mold)) })
@@ -16,4 +17,12 @@ test "a save with its bells out of order, or a number out of range, isn't read" 
     (`"guesses":[null`, `"guesses":[8`),
   )
   expect json.try_decode<Tower>(saved.replace(sound, damaged)) is none
+}
+
+test "an older build's save has had no changes, and only those that are made count" {
+  var tower = json.decode<Tower>(save_of(sample([4])))
+  expect tower.changes == 0
+  expect tower.apply(sample([4]), :cut(0)) and tower.changes == 1
+  expect not tower.apply(sample([4]), :hang) and not tower.recast(sample([4]), 7)
+  expect tower.recast(sample([4, 1]), 7) and tower.changes == 2
 }
