@@ -41,7 +41,7 @@ claim never uses Casting.governor except [Bell.answer]
 claim never uses Casting.drop except [Bell.measured, Bell.cents, Bell.fresh_cents]
 
 // A bell's JSON has its whole casting, so only the saves may write any.
-claim never uses json.encode except [foundry.saved_tower, foundry.saved_mold, sound.saved_mute]
+claim never uses json.encode except [foundry.saved_tower, foundry.older_save, foundry.saved_mold, sound.saved_mute]
 
 view Page() {
   <main class="foundry dark" on.keydown={keys.press(event)}>

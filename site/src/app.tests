@@ -49,7 +49,7 @@ test "two windows work on the same bell, and neither undoes the other's cut" {
 
 test "a damaged save gives fresh bells" {
   tab = open_tab("/")
-  tab.store(:local, "tower", each("nonsense", `{"bells":[]}`), is_heard: false)
+  tab.store(:local, "bells", each("nonsense", `{"bells":[]}`), is_heard: false)
   tab.reload()
   tab.click("Cut ring 1")
   expect tab.texts(css(".shaved")) == ["1"]

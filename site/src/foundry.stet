@@ -14,9 +14,15 @@ import ./wording
 
 const cutting_time = 450ms
 
+const save_key = "bells"
+
+// Older builds saved here. They don't count changes, so they mustn't write the save that's used now.
+const older_key = "tower"
+live older_save = storage.slot<Tower?>(older_key, none)
+
 // This stands in while the browser has no tower that can be read.
-var shown_tower = Tower(new_seed())
-live saved_tower = storage.slot("tower", @shown_tower)
+var shown_tower = @older_save.value else Tower(new_seed())
+live saved_tower = storage.slot(save_key, @shown_tower)
 live saved_mold = storage.slot("mold", Mold.wren)
 
 pub live tower = @saved_tower.value
@@ -43,7 +49,7 @@ pub live is_overtaken = @overtaken == @bell
 // Bells are the player's once they're shown, so they're saved without waiting for a move, and again
 // if the save is lost.
 task keep_tower {
-  restart on @saved_tower.found, @saved_tower.is_unreadable
+  restart on @saved_tower.found, @saved_tower.is_unreadable, @saved_tower.has_failed
 
   @shown_tower = @tower
 
@@ -51,13 +57,17 @@ task keep_tower {
   @saved_tower.read_again()
   if @saved_tower.is_unreadable { set_damaged_save_aside() }
   if @saved_tower.found is none { @saved_tower.set(@shown_tower) }
+  if @saved_tower.has_failed { return }
+
+  // If this stayed, it would come back in place of a lost save, and undo the moves since.
+  if @older_save.value is not none { _ = Storage.set(:local, older_key, none) }
 }
 
 // A slot won't save its stand-in over text that it can't read. This moves the text to where the
 // slot would put it at the first move.
 fn set_damaged_save_aside() {
-  is_copied = Storage.set(:local, "tower.unread", Storage.get(:local, "tower"))
-  if is_copied { _ = Storage.set(:local, "tower", none) }
+  is_copied = Storage.set(:local, "{save_key}.unread", Storage.get(:local, save_key))
+  if is_copied { _ = Storage.set(:local, save_key, none) }
 }
 
 fn new_seed() -> Int { Random.below(1 << 40) }

@@ -49,25 +49,25 @@ test "opening the page doesn't even rewrite a saved tower" {
   bells = Mold.all.map(mold => sample(trial_cuts, mold: mold))
   saved = "\{ \"bells\": {json.encode(bells)} }"
   tab = open_blank_tab()
-  tab.store(:local, "tower", saved)
+  tab.store(:local, "bells", saved)
   tab.visit("/")
   expect readings(tab) == "+26 +20 +30 +39 +24"
-  expect tab.stored(:local, "tower") == saved
+  expect tab.stored(:local, "bells") == saved
 }
 
 test "the bells that replace a damaged save are kept, and so is its text" {
   tab = open_blank_tab()
-  tab.store(:local, "tower", "nonsense")
+  tab.store(:local, "bells", "nonsense")
   tab.visit("/")
   shown = tower_readings(tab)
   tab.reload()
   expect tower_readings(tab) == shown
-  expect tab.stored(:local, "tower.unread") == "nonsense"
+  expect tab.stored(:local, "bells.unread") == "nonsense"
 }
 
 test "an open window keeps its bells and their cuts when the save is lost" {
   tab = open_with(sample(trial_cuts))
-  tab.store(:local, "tower", Loss.all[each(0..3)].text)
+  tab.store(:local, "bells", Loss.all[each(0..3)].text)
   expect readings(tab) == "+26 +20 +30 +39 +24"
   tab.reload()
   expect readings(tab) == "+26 +20 +30 +39 +24"
@@ -80,7 +80,7 @@ test "a first visit goes on with the same bells when the browser won't save them
   fresh = cents(tab)
   cut_rings(tab, [1, 1])
   expect cents(tab) == less_first_ring(tab, less_first_ring(tab, fresh))
-  expect tab.stored(:local, "tower") is none
+  expect tab.stored(:local, "bells") is none
 
   // Once there's room, the next move saves it all.
   twice_cut = cents(tab)
@@ -119,7 +119,7 @@ type Visit = List<(u8, Step)> where it.size <= 8
 test "a bell that's been shown changes only by a cut, in every window" (start: Loss, visit: Visit) {
   set_time_limit(120s)
   first = open_blank_tab()
-  first.store(:local, "tower", start.text)
+  first.store(:local, "bells", start.text)
   first.visit("/")
   var tabs: List<BrowserTab> = [first]
   var on_lathe = Mold.wren, shown = Map<Mold, List<Int>>()
@@ -143,7 +143,7 @@ test "a bell that's been shown changes only by a cut, in every window" (start: L
         tab.click("Recast")
         tab.click("Keep it")
       }
-      :lose_save(loss) => tab.store(:local, "tower", loss.text)
+      :lose_save(loss) => tab.store(:local, "bells", loss.text)
     }
 
     expected = shown.get_or_insert(on_lathe, cents(tab))

@@ -29,14 +29,14 @@ test "a yes doesn't melt the stars that another window has won since" {
 test "a window that still shows a finished bell doesn't hang the one that replaced it" {
   tab = open_with(sample(true_cuts))
   name_rings(tab, [4, 1, 3, 8, 6])
-  tab.store(:local, "tower", save_of(sample([])), is_heard: false)
+  tab.store(:local, "bells", save_of(sample([])), is_heard: false)
   tab.click("Hang the bell")
   expect tab.texts(css(".stars")).is_empty() and readings(tab) == "+52 +43 +47 +62 +51"
 }
 
 test "a cut that's shown as safe doesn't go flat on top of one that the window missed" {
   tab = open_with(sample([1]))
-  tab.store(:local, "tower", save_of(sample([1, 1, 1])), is_heard: false)
+  tab.store(:local, "bells", save_of(sample([1, 1, 1])), is_heard: false)
   tab.click("Cut ring 1")
   expect readings(tab) == "+52 −5 +47 +53 +51"
 }
@@ -50,18 +50,18 @@ test "the page says why a move wasn't made, and takes it when it's made again" {
   )
   tab = open_with(sample([4]))
   missed = save_of(sample([4, 4]))
-  tab.store(:local, "tower", missed, is_heard: false)
+  tab.store(:local, "bells", missed, is_heard: false)
   for label in clicks { tab.click(label) }
-  expect tab.stored(:local, "tower") == missed and readings(tab) == "+12 +35 +47 +62 +51"
+  expect tab.stored(:local, "bells") == missed and readings(tab) == "+12 +35 +47 +62 +51"
   expect tab.is_visible("Nothing was done, since another window had changed this bell.")
 
   for label in clicks { tab.click(label) }
-  expect tab.stored(:local, "tower") != missed and tab.count(css(".overtaken")) == 0
+  expect tab.stored(:local, "bells") != missed and tab.count(css(".overtaken")) == 0
 }
 
 test "rubbing a name out doesn't bring back the news of an earlier refusal" {
   tab = open_with(sample([4]))
-  tab.store(:local, "tower", save_of(sample([4, 4])), is_heard: false)
+  tab.store(:local, "bells", save_of(sample([4, 4])), is_heard: false)
   for count in [1, 0, 0] {
     tab.click("Ring 4 lowers the hum by 20")
     expect tab.count(css(".overtaken")) == count
