@@ -19,6 +19,7 @@ h1 { margin: 0; color: var(--brass); font-size: 2rem; font-weight: 500; line-hei
 hgroup { flex: 1 1 17rem }
 .tools { display: flex; gap: 0.25rem }
 hgroup p { margin: 0; color: var(--ash) }
+.looking { margin-top: 30vh; color: var(--ash); text-align: center }
 
 .bench {
   display: grid;

@@ -3,6 +3,7 @@ import json
 import widgets/dialog
 import widgets/tabs
 import widgets/tooltips
+import ./backup { Backup, FileBackup }
 import ./beam { Beam, ChimeButton }
 import ./bell { Bell }
 import ./casting { Casting }
@@ -15,7 +16,7 @@ import ./sound
 import ./speaker { Speaker, WebSpeaker }
 import ./tower { Tower }
 
-with Speaker = WebSpeaker {}
+with Speaker = WebSpeaker {}, Backup = FileBackup {}
 
 // No bell is melted down unless the player has said yes about that very bell.
 claim before Tower.recast(_, seen, _) {
@@ -41,24 +42,35 @@ claim never uses Casting.governor except [Bell.answer]
 claim never uses Casting.drop except [Bell.measured, Bell.cents, Bell.fresh_cents]
 
 // A bell's JSON has its whole casting, so only the saves may write any.
-claim never uses json.encode except [foundry.saved_tower, foundry.older_save, foundry.saved_mold, sound.saved_mute]
+claim never uses json.encode except [
+  foundry.saved_tower,
+  foundry.older_save,
+  foundry.saved_mold,
+  sound.saved_mute,
+]
 
 view Page() {
-  <main class="foundry dark" on.keydown={keys.press(event)}>
+  <main class="foundry dark" on.keydown={if foundry.is_ready { keys.press(event) }}>
     <header>
       <hgroup>
         <h1>"Tuning the Fresh Bell"</h1>
         <p>"Five tones, eight rings, and no way to put the metal back."</p>
       </hgroup>
-      <Beam/>
-      <Tools/>
+      if foundry.is_ready {
+        <Beam/>
+        <Tools/>
+      }
     </header>
-    <tabs.Panel id="bells">
-      <div class="bench">
-        <Lathe bell={foundry.bell}/>
-        <Desk bell={foundry.bell}/>
-      </div>
-    </tabs.Panel>
+    if foundry.is_ready {
+      <tabs.Panel id="bells">
+        <div class="bench">
+          <Lathe bell={foundry.bell}/>
+          <Desk bell={foundry.bell}/>
+        </div>
+      </tabs.Panel>
+    } else {
+      <p class="looking" role="status">"Looking for your bells…"</p>
+    }
     <dialog.ConfirmDialog/>
     <tooltips.Tooltips/>
   </main>

@@ -49,7 +49,9 @@ test "two windows work on the same bell, and neither undoes the other's cut" {
 
 test "a damaged save gives fresh bells" {
   tab = open_tab("/")
-  tab.store(:local, "bells", each("nonsense", `{"bells":[]}`), is_heard: false)
+  damaged = each("nonsense", `{"bells":[]}`)
+  tab.store(:local, "bells", damaged, is_heard: false)
+  tab.store_file("bells", damaged.bytes)
   tab.reload()
   tab.click("Cut ring 1")
   expect tab.texts(css(".shaved")) == ["1"]

@@ -4,7 +4,9 @@ import test_tabs { BrowserTab, css, open_blank_tab, open_tab, wait }
 import ./molds { Mold }
 import ./samples { sample, trial_cuts }
 import ./speaker { Speaker }
-import ./visits { SilentSpeaker, choose_bell, name_rings, readings, save_of }
+import ./visits {
+  SilentSpeaker, choose_bell, cut_rings, name_rings, open_with, readings, save_of, tower_readings,
+}
 
 with test_tabs, Speaker = SilentSpeaker {}
 
@@ -25,25 +27,66 @@ fn kill(tabs: [BrowserTab], written: Texts) -> BrowserTab {
   next
 }
 
-// Each bell's tones, cuts, figures, first name and stars.
-fn survey(tab: BrowserTab) -> List<Text> {
-  Mold.all.map(mold => {
-    choose_bell(tab, mold.label)
-    name = if tab.is_visible("Hang the bell") {
-      tab.value("The ring that governs the hum")
-    } else {
-      ""
-    }
+test "the first five bells come back, though the browser had written nothing" {
+  tab = open_tab("/")
+  shown = tower_readings(tab)
+  next = kill([tab], Map())
+  next.visit("/")
+  expect tower_readings(next) == shown
+}
 
-    "{readings(tab)} {name} {tab.texts(css(".depth, .figure, .answer, .stars")).join(" ")}"
-  })
+test "a backup that a closing tab left behind doesn't undo its last cut, and catches up" {
+  tab = open_with(sample([4]))
+  written = local_texts(tab)
+  cut_rings(tab, [4])
+  tab.store_file("bells", save_of(sample([4])).bytes)
+  tab.reload()
+  expect readings(tab) == "+12 +35 +47 +62 +51"
+
+  next = kill([tab], written)
+  next.visit("/")
+  expect readings(next) == "+12 +35 +47 +62 +51"
+}
+
+test "if either the save or its backup is damaged, the other one is used" {
+  tab = open_with(sample([4]))
+  cut_rings(tab, [4])
+  if each(true, false) {
+    tab.store(:local, "bells", "nonsense", is_heard: false)
+  } else {
+    tab.store_file("bells", each<List<u8>>(['?'], [0xff]))
+  }
+
+  tab.reload()
+  expect readings(tab) == "+12 +35 +47 +62 +51"
+  expect tab.stored_file("bells")?.text() == tab.stored(:local, "bells")
+}
+
+test "full storage after a crash doesn't put the older save in its backup's place" {
+  tab = open_with(sample([4]))
+  written = local_texts(tab)
+  cut_rings(tab, [4])
+
+  next = kill([tab], written)
+  next.set_storage_full(true)
+  next.visit("/")
+  expect readings(next) == "+12 +35 +47 +62 +51"
+  next.set_storage_full(false)
+  next.reload()
+  expect readings(next) == "+12 +35 +47 +62 +51"
+}
+
+// This bell's tones, first name, cuts and figures, and every bell's stars.
+fn survey(tab: BrowserTab, mold: Mold) -> List<Text> {
+  choose_bell(tab, mold.label)
+  var seen = tab.texts(css(".cents, .depth, .figure, .answer, .stars"))
+  if tab.is_visible("Hang the bell") { seen.push(tab.value("The ring that governs the hum")) }
+  seen
 }
 
 type Act = cut | name | hang | recast
 
-fn act_on(tab: BrowserTab, mold: Mold, act: Act) {
-  choose_bell(tab, mold.label)
-
+fn act_on(tab: BrowserTab, act: Act) {
   // All that can be done to a hung bell is to recast it.
   match if tab.is_visible("Hang the bell") { act } else { :recast } {
     :cut => tab.click("Cut ring 1")
@@ -53,30 +96,35 @@ fn act_on(tab: BrowserTab, mold: Mold, act: Act) {
   }
 }
 
-type Step = act(Mold, Act) | open_window | reload | write_to_disk | kill
+type Step = act(Act) | open_window | reload | write_to_disk | kill
 
 // Each step has a number, which picks the window that it's taken in.
 type Visit = List<(u8, Step)> where it.size <= 6
 
-test "a killed browser comes back with the bells as they were" (has_save: Bool, visit: Visit) {
+test "a killed browser comes back with the bell as it was" (
+  mold: Mold,
+  has_save: Bool,
+  visit: Visit,
+) {
   set_time_limit(120s)
   first = open_blank_tab()
   if has_save { first.store(:local, "tower", save_of(sample(trial_cuts))) }
 
   var written = local_texts(first), tabs: List<BrowserTab> = [first]
   first.visit("/")
+  choose_bell(first, mold.label)
   for (number, step) in visit + [(0, :kill)] {
     tab = tabs[number % tabs.size]
     match step {
-      :act(mold, act) => act_on(tab, mold, act)
+      :act(act) => act_on(tab, act)
       :open_window => tabs.push(open_tab("/"))
       :reload => tab.reload()
       :write_to_disk => written = local_texts(tab)
       :kill => {
-        shown = survey(tab)
+        shown = survey(tab, mold)
         next = kill(tabs, written)
         next.visit("/")
-        expect survey(next) == shown
+        expect survey(next, mold) == shown
         tabs = [next]
       }
     }

@@ -1,6 +1,8 @@
 // The page's state, and the things that the player can do to it.
+import json
 import storage
 import widgets/dialog
+import ./backup { Backup }
 import ./bell { Bell }
 import ./casting { Ring }
 import ./chime
@@ -16,7 +18,8 @@ const cutting_time = 450ms
 
 const save_key = "bells"
 
-// Older builds saved here. They don't count changes, so they mustn't write the save that's used now.
+// Older builds saved here. They don't count changes, so they mustn't write the save that's used
+// now.
 const older_key = "tower"
 live older_save = storage.slot<Tower?>(older_key, none)
 
@@ -24,6 +27,10 @@ live older_save = storage.slot<Tower?>(older_key, none)
 var shown_tower = @older_save.value else Tower(new_seed())
 live saved_tower = storage.slot(save_key, @shown_tower)
 live saved_mold = storage.slot("mold", Mold.wren)
+
+// After a crash the save may be behind its backup, so until that's been read, no bell is shown or
+// saved.
+pub var is_ready = false
 
 pub live tower = @saved_tower.value
 pub live bell = @tower.bell(@saved_mold.value)
@@ -46,9 +53,19 @@ var overtaken: Bell? = none
 
 pub live is_overtaken = @overtaken == @bell
 
+task restore_tower {
+  if await Backup.read() is :found(text) and json.try_decode<Tower>(text) is some(kept) {
+    @saved_tower.read_again()
+    if @tower.yields_to(kept) { @saved_tower.set(kept) }
+  }
+
+  @is_ready = true
+}
+
 // Bells are the player's once they're shown, so they're saved without waiting for a move, and again
 // if the save is lost.
 task keep_tower {
+  run while @is_ready
   restart on @saved_tower.found, @saved_tower.is_unreadable, @saved_tower.has_failed
 
   @shown_tower = @tower
@@ -61,6 +78,7 @@ task keep_tower {
 
   // If this stayed, it would come back in place of a lost save, and undo the moves since.
   if @older_save.value is not none { _ = Storage.set(:local, older_key, none) }
+  if Storage.get(:local, save_key) is some(text) { _ = await Backup.write(text) }
 }
 
 // A slot won't save its stand-in over text that it can't read. This moves the text to where the

@@ -67,8 +67,9 @@ test "the bells that replace a damaged save are kept, and so is its text" {
 
 test "an open window keeps its bells and their cuts when the save is lost" {
   tab = open_with(sample(trial_cuts))
-  tab.store(:local, "bells", Loss.all[each(0..3)].text)
+  lose_save(tab, Loss.all[each(0..3)])
   expect readings(tab) == "+26 +20 +30 +39 +24"
+  expect tab.stored_file("bells")?.text() == tab.stored(:local, "bells")
   tab.reload()
   expect readings(tab) == "+26 +20 +30 +39 +24"
 }
@@ -111,6 +112,11 @@ table Loss | text: Str? {
   emptied  | `{"bells":[]}`
 }
 
+fn lose_save(tab: BrowserTab, loss: Loss) {
+  tab.store_file("bells", loss.text?.bytes)
+  tab.store(:local, "bells", loss.text)
+}
+
 type Step = open_window | reload | choose(Mold) | cut | ask | decline_recast | lose_save(Loss)
 
 // Each step has a number, which picks the window that it's taken in.
@@ -143,7 +149,7 @@ test "a bell that's been shown changes only by a cut, in every window" (start: L
         tab.click("Recast")
         tab.click("Keep it")
       }
-      :lose_save(loss) => tab.store(:local, "bells", loss.text)
+      :lose_save(loss) => lose_save(tab, loss)
     }
 
     expected = shown.get_or_insert(on_lathe, cents(tab))

@@ -96,6 +96,12 @@ pub fn Tower.recast(edit self, seen: Bell, seed: Int) -> Bool {
   true
 }
 
+// Whether a backup should take this tower's place. It does in a tie, since this tower may be fresh
+// bells that stand in for lost ones.
+pub fn Tower.yields_to(self, backup: Tower) -> Bool {
+  backup != self and backup.changes >= @changes
+}
+
 // The smallest bell that's still to be hung.
 pub fn Tower.next_to_tune(self) -> Mold? {
   claim (result is none) == every mold: Mold { @bell(mold).is_hung }

@@ -37,6 +37,15 @@ test "an older save doesn't undo a newer move, even if an older build writes it 
   expect readings(tab) == "+12 +35 +47 +62 +51" and tab.stored(:local, "tower") is none
 }
 
+test "an older save doesn't come back when the newer one is lost" {
+  tab = open_older(save_of(sample([4])))
+  cut_rings(tab, [4])
+  tab.store(:local, "bells", none, is_heard: false)
+  tab.store_file("bells", none)
+  tab.reload()
+  expect tab.texts(css(".depth")) == List.filled(8, "0 cuts")
+}
+
 test "an older save stays until there's room to move it" {
   tab = open_older(save_of(sample([4])), is_full: true)
   tab.reload()

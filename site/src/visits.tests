@@ -26,6 +26,7 @@ pub fn save_of(bell: Bell) -> Text {
 pub fn open_with(bell: Bell) -> BrowserTab {
   tab = open_tab("/")
   tab.store(:local, "bells", save_of(bell))
+  tab.store_file("bells", none)
   tab.store(:local, "mold", json.encode(bell.mold))
   tab.reload()
   tab

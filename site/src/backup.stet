@@ -1,0 +1,27 @@
+// A copy of the save that's on disk in a moment, where local storage can take a minute. It's behind
+// a port, so that tests can make it slow or refuse.
+
+pub port Backup {
+  // After a refusal, the copy may be there all the same.
+  read() within forever -> found(Text) | missing | refused
+  write(text: Str) keeps within forever -> written | refused
+}
+
+pub data FileBackup {}
+
+const file_key = "bells"
+
+pub FileBackup is Backup {
+  fn read(self) -> Backup.read {
+    match await Storage.get_file(file_key) {
+      :found(file) => :found(await Files.read_text(file) else return :missing)
+      :missing => :missing
+      :failed(_) => :refused
+    }
+  }
+
+  fn write(self, text: Str) -> Backup.write {
+    file = Files.from_bytes("bells.json", "application/json", text)
+    if await Storage.set_file(file_key, file) { :written } else { :refused }
+  }
+}
