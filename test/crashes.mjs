@@ -31,12 +31,12 @@ async function press(...labels) {
 }
 
 // Returns the bells at the next visit, and checks that the visit after that has the same ones.
-async function afterKilling(browser, profile) {
+async function afterKilling(browser, profile, setUp) {
   await sleep(3000);
   await browser.kill();
 
   const restarted = launch(profile);
-  const tab = await restarted.open();
+  const tab = await restarted.open(null, setUp);
   const bells = await tab.run(tower);
   await tab.close();
   assert.deepEqual(await (await restarted.open()).run(tower), bells);
@@ -87,4 +87,16 @@ test("a recast outlasts a killed browser", async () => {
   const shown = await tab.run(tower);
   assert.notEqual(shown[0].readings, "+3 +3 +1 +2 +4");
   assert.deepEqual(await afterKilling(browser, "recast"), shown);
+});
+
+test("a browser that fails to open the backup at first isn't taken to have none", async () => {
+  const browser = launch("refusal");
+  await (await browser.open(saveWith("wren"))).run(press, "Cut ring 1");
+  const [{ readings }] = await afterKilling(browser, "refusal", () => {
+    indexedDB.open = () => {
+      delete indexedDB.open;
+      throw new DOMException("The disk is busy.", "UnknownError");
+    };
+  });
+  assert.equal(readings, "+52 +27 +47 +59 +51");
 });

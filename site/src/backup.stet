@@ -14,6 +14,7 @@ const file_key = "bells"
 pub FileBackup is Backup {
   fn read(self) -> Backup.read {
     match await Storage.get_file(file_key) {
+      // A file that can't be read is damaged, and has to make way for a new one.
       :found(file) => :found(await Files.read_text(file) else return :missing)
       :missing => :missing
       :failed(_) => :refused

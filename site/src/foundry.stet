@@ -16,10 +16,13 @@ import ./wording
 
 const cutting_time = 450ms
 
+const backup_tries = 3
+const retry_time = 250ms
+const longest_wait = 10s
+
 const save_key = "bells"
 
-// Older builds saved here. They don't count changes, so they mustn't write the save that's used
-// now.
+// Older builds saved here. They'd drop the count of changes, so they can't share the newer save.
 const older_key = "tower"
 live older_save = storage.slot<Tower?>(older_key, none)
 
@@ -29,8 +32,10 @@ live saved_tower = storage.slot(save_key, @shown_tower)
 live saved_mold = storage.slot("mold", Mold.wren)
 
 // After a crash the save may be behind its backup, so until that's been read, no bell is shown or
-// saved.
-pub var is_ready = false
+// saved. But a browser that won't give the backup mustn't stop the game.
+var is_backup_read = false
+var is_backup_overdue = false
+pub live is_ready = @is_backup_read or @is_backup_overdue
 
 pub live tower = @saved_tower.value
 pub live bell = @tower.bell(@saved_mold.value)
@@ -53,20 +58,43 @@ var overtaken: Bell? = none
 
 pub live is_overtaken = @overtaken == @bell
 
-task restore_tower {
-  if await Backup.read() is :found(text) and json.try_decode<Tower>(text) is some(kept) {
+task read_backup {
+  var refusals = 0
+  while not await restore_tower() {
+    refusals += 1
+    if refusals == backup_tries { @is_backup_overdue = true }
+    await sleep(retry_time * refusals)
+  }
+
+  @is_backup_read = true
+}
+
+task stop_waiting {
+  run while not @is_ready
+
+  await sleep(longest_wait)
+  @is_backup_overdue = true
+}
+
+// Returns false if the browser won't say what the backup holds.
+fn restore_tower() -> Bool {
+  answer = await Backup.read()
+  if answer is :found(text) and json.try_decode<Tower>(text) is some(kept) {
     @saved_tower.read_again()
     if @tower.yields_to(kept) { @saved_tower.set(kept) }
   }
 
-  @is_ready = true
+  answer is :found(_) | :missing
 }
 
 // Bells are the player's once they're shown, so they're saved without waiting for a move, and again
 // if the save is lost.
 task keep_tower {
   run while @is_ready
-  restart on @saved_tower.found, @saved_tower.is_unreadable, @saved_tower.has_failed
+  restart on @saved_tower.found,
+    @saved_tower.is_unreadable,
+    @saved_tower.has_failed,
+    @is_backup_read
 
   @shown_tower = @tower
 
@@ -78,7 +106,17 @@ task keep_tower {
 
   // If this stayed, it would come back in place of a lost save, and undo the moves since.
   if @older_save.value is not none { _ = Storage.set(:local, older_key, none) }
-  if Storage.get(:local, save_key) is some(text) { _ = await Backup.write(text) }
+
+  // A backup that hasn't been read may have later moves than these.
+  if @is_backup_read { await back_up() }
+}
+
+fn back_up() {
+  for _ in 0..backup_tries {
+    text = Storage.get(:local, save_key) else return
+    if await Backup.write(text) is :written { return }
+    await sleep(retry_time)
+  }
 }
 
 // A slot won't save its stand-in over text that it can't read. This moves the text to where the

@@ -86,7 +86,8 @@ export function launch(profile) {
   }
 
   // Opens the page in a new tab. If `saved` is given, its values replace all that the site has stored.
-  async function open(saved) {
+  // `setUp` runs in the page, before its own script.
+  async function open(saved, setUp = () => {}) {
     const { targetId } = await send("Target.createTarget", { url: "about:blank" });
     const { sessionId } = await send("Target.attachToTarget", { targetId, flatten: true });
     const tell = (method, params) => send(method, params, sessionId);
@@ -94,7 +95,7 @@ export function launch(profile) {
     if (saved) await tell("Storage.clearDataForOrigin", { origin: address, storageTypes: "all" });
     await tell("Page.enable");
     await tell("Page.addScriptToEvaluateOnNewDocument", {
-      source: `(${prepare})(${JSON.stringify(saved ?? {})})`,
+      source: `(${prepare})(${JSON.stringify(saved ?? {})}); (${setUp})()`,
     });
     await Promise.all([next("Page.loadEventFired"), tell("Page.navigate", { url: address })]);
 

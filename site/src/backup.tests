@@ -1,0 +1,97 @@
+// The page beside a disk that's slow or refuses. Each test starts after a crash.
+import json
+import test_tabs { BrowserTab, css, open_blank_tab, open_tab, wait }
+import ./samples { sample }
+import ./speaker { Speaker }
+import ./tower { Tower }
+import ./visits { SilentSpeaker, cut_rings, readings, save_of }
+
+with test_tabs, Speaker = SilentSpeaker {}, Backup = FakeBackup {}
+
+const before_the_cut = "+32 +39 +47 +62 +51"
+const after_the_cut = "+12 +35 +47 +62 +51"
+
+// It has a second cut from ring 4, which the crash took from the save.
+data FakeBackup { is_stalled: Bool = false }
+
+FakeBackup is Backup {
+  fn read(self) -> Backup.read {
+    // From a fake, this means that the call goes on waiting.
+    if @is_stalled { return :timed_out }
+    var tower = json.try_decode<Tower>(save_of(sample([4]))) else panic("it's a tower")
+    _ = tower.apply(sample([4]), :cut(3))
+    :found(json.encode(tower))
+  }
+
+  fn write(self, _text: Str) -> Backup.write { :written }
+}
+
+// The crash may have left an earlier save, an older build's, or none.
+fn open_after_crash(key: Str? = "bells") -> BrowserTab {
+  tab = open_blank_tab()
+  if key is some(name) { tab.store(:local, name, save_of(sample([4]))) }
+  tab.visit("/")
+  tab
+}
+
+test "no window shows or cuts a bell until the backup has been read" {
+  Backup.is_stalled = true
+  tabs = [open_after_crash(key: each<Str?>("bells", "tower", none)), open_tab("/")]
+  wait(7s)
+  for tab in tabs {
+    tab.press("c")
+    expect tab.is_visible("Looking for your bells…") and tab.count(css("button, .cents")) == 0
+  }
+
+  expect Backup.write.calls.is_empty()
+  Backup.is_stalled = false
+  wait(1s)
+  for tab in tabs { expect readings(tab) == after_the_cut }
+}
+
+test "a backup that's refused twice is still found before any bell is shown" {
+  for _ in 0..2 { Backup.read.answer_next(:refused) }
+  tab = open_after_crash()
+  always(() => readings(tab) != before_the_cut, () => wait(1s))
+  expect readings(tab) == after_the_cut
+}
+
+test "the game goes on without a backup that's refused, and doesn't write over it" {
+  for _ in 0..6 { Backup.read.answer_next(:refused) }
+  tab = open_after_crash(key: none)
+  wait(1s)
+  cut_rings(tab, [1])
+  expect tab.texts(css(".shaved")) == ["1"] and tab.stored(:local, "bells") is not none
+  expect Backup.write.calls.is_empty()
+  wait(4s)
+  expect readings(tab) == after_the_cut
+}
+
+test "the page waits ten seconds for the backup, and takes it if it comes later" {
+  Backup.is_stalled = true
+  tab = open_after_crash()
+  wait(10s)
+  expect readings(tab) == before_the_cut and Backup.write.calls.is_empty()
+  Backup.is_stalled = false
+  wait(1s)
+  expect readings(tab) == after_the_cut
+}
+
+test "a backup that the browser refuses to write is tried again" {
+  tab = open_after_crash()
+  earlier = Backup.write.calls.size
+  for _ in 0..2 { Backup.write.answer_next(:refused) }
+  cut_rings(tab, [1])
+  writes = Backup.write.calls[earlier..]
+  expect writes.size == 3 and writes.all(call => call.args.text == tab.stored(:local, "bells"))
+}
+
+test "moves outlast a reload in a browser that never gives its backup" {
+  Backup.is_stalled = true
+  tab = open_after_crash()
+  wait(10s)
+  cut_rings(tab, [1])
+  tab.reload()
+  wait(10s)
+  expect readings(tab) == "+32 +23 +47 +59 +51"
+}
