@@ -140,3 +140,16 @@ test "she's quick when a cut too many makes her rule out every way to 0" {
 
   expect advise_within(250ms, bells).all(advice => advice is :cut(_) | :hopeless)
 }
+
+test "she's quick on a sweet bell, even one that's 24 small cuts from true" {
+  // Rings 6 to 8 have eight spare steps each, and move a tone by 1 or not at all.
+  var made = sample_casting
+  made.spare = [1, 1, 1, 1, 1, 8, 8, 8]
+  for i in 0..tone_count {
+    made.responses[i].governor = i
+    made.responses[i].pulls = [0; ring_count]
+    made.responses[i].pulls[5 + i % 3] = 1
+  }
+
+  expect advise_within(10ms, [sample([1, 2, 3, 4, 5], casting: made)]) is [:refine(_)]
+}
