@@ -102,6 +102,16 @@ pub fn Tower.yields_to(self, backup: Tower) -> Bool {
   backup != self and backup.changes >= @changes
 }
 
+// Whichever of the save and its backup has missed a move, the page opens with the other.
+pub proof fn opening_undoes_no_change(earlier: Tower, later: Tower) {
+  require earlier.changes < later.changes
+  claim earlier.yields_to(later) and not later.yields_to(earlier)
+}
+
+pub proof fn fresh_bells_replace_no_backup(seed: Int, backup: Tower) {
+  claim Tower(seed) == backup or Tower(seed).yields_to(backup)
+}
+
 // The smallest bell that's still to be hung.
 pub fn Tower.next_to_tune(self) -> Mold? {
   claim (result is none) == every mold: Mold { @bell(mold).is_hung }
