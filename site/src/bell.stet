@@ -6,6 +6,12 @@ import ./tones { Tone, tone_count }
 
 pub type Tuning = sharp | sweet | flat
 
+// A number of cuts for each ring.
+pub type Cuts = [Depth; ring_count]
+
+const no_cuts: Cuts = [0; ring_count]
+
+// `plan` has the cuts that are only pencilled in.
 pub type Bell {
   pub readonly mold: Mold,
   casting: Casting,
@@ -13,7 +19,13 @@ pub type Bell {
   pub readonly last_cut: Ring? = none,
   pub readonly guesses: [Ring?; tone_count] = [none; tone_count],
   pub readonly is_hung: Bool = false,
+  pub readonly plan: Cuts = no_cuts,
 }
+  // A plan can always be cut, and has no ring whose figures are still a secret.
+  claim every ring in 0..ring_count {
+    @depths[ring] + @plan[ring] <= max_depth
+      and (@plan[ring] == 0 or (@depths[ring] > 0 and not @is_hung))
+  }
 
 pub Bell is Json
 
@@ -28,7 +40,7 @@ pub spec fn Bell.cast_as(self) -> Casting { @casting }
 
 pub spec fn Bell.is_fresh(self) -> Bool {
   not @is_hung
-    and (every ring in 0..ring_count { @depths[ring] == 0 })
+    and (every ring in 0..ring_count { @depths[ring] == 0 and @plan[ring] == 0 })
     and (every tone: Tone { @guess(tone) is none })
 }
 
@@ -94,10 +106,16 @@ pub fn Bell.cut(edit self, ring: Ring) -> Bool {
     @depths[other] == old @depths[other] + Int(result and other == ring)
   }
 
+  // It uses up one of that ring's pencilled cuts, if there are any.
+  claim every other in 0..ring_count {
+    @plan[other] == max(0, old @plan[other] - Int(result and other == ring))
+  }
+
   claim @last_cut == if result { some(ring) } else { old @last_cut }
-  claim identical(self, Bell { ..old self, depths: @depths, last_cut: @last_cut })
+  claim identical(self, Bell { ..old self, depths: @depths, last_cut: @last_cut, plan: @plan })
 
   if not @can_cut(ring) { return false }
+  if @plan[ring] > 0 { @plan[ring] -= 1 }
   @depths[ring] += 1
   @last_cut = ring
   true
@@ -126,6 +144,56 @@ pub fn Bell.forecast(self, ring: Ring, tone: Tone) -> Int? {
 
   if not @can_cut(ring) { return none }
   @cents(tone) - (try @measured(ring, tone))
+}
+
+pub fn Bell.pencilled_count(self) -> Int { @plan.sum(cuts => Int(cuts)) }
+
+pub fn Bell.has_plan(self) -> Bool {
+  claim result == any ring in 0..ring_count { @plan[ring] > 0 }
+
+  @pencilled_count() > 0
+}
+
+pub fn Bell.can_pencil(self, ring: Ring) -> Bool {
+  not @is_hung and @depths[ring] > 0 and @depths[ring] + @plan[ring] < max_depth
+}
+
+// Adds one cut to the plan. Returns false, and changes nothing, if the ring can't be pencilled.
+pub fn Bell.pencil(edit self, ring: Ring) -> Bool {
+  claim result == old @can_pencil(ring)
+  claim every other in 0..ring_count {
+    @plan[other] == old @plan[other] + Int(result and other == ring)
+  }
+
+  claim identical(self, Bell { ..old self, plan: @plan })
+
+  if not @can_pencil(ring) { return false }
+  @plan[ring] += 1
+  true
+}
+
+// Takes one cut out of the plan. Returns false if it has none from this ring.
+pub fn Bell.rub_out(edit self, ring: Ring) -> Bool {
+  claim result == (old @plan[ring] > 0)
+  claim every other in 0..ring_count {
+    @plan[other] == old @plan[other] - Int(result and other == ring)
+  }
+
+  claim identical(self, Bell { ..old self, plan: @plan })
+
+  if @plan[ring] == 0 { return false }
+  @plan[ring] -= 1
+  true
+}
+
+// Returns false if the plan was empty already.
+pub fn Bell.rub_out_plan(edit self) -> Bool {
+  claim result == old @has_plan()
+  claim identical(self, Bell { ..old self, plan: no_cuts })
+
+  if not @has_plan() { return false }
+  @plan = no_cuts
+  true
 }
 
 // The ring that the player says governs this tone.
@@ -159,9 +227,10 @@ pub fn Bell.is_finished(self) -> Bool {
 
 pub fn Bell.hang(edit self) -> Bool {
   claim result == not old @is_hung
-  claim identical(self, Bell { ..old self, is_hung: true })
+  claim identical(self, Bell { ..old self, is_hung: true, plan: no_cuts })
 
   if @is_hung { return false }
+  @plan = no_cuts
   @is_hung = true
   true
 }

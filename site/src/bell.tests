@@ -1,4 +1,4 @@
-import ./samples { sample, trial_cuts, true_cuts }
+import ./samples { good_plan, sample, trial_cuts, true_cuts }
 
 fn chord(bell: Bell) -> List<Int> { Tone.all.map(tone => bell.cents(tone)) }
 
@@ -22,4 +22,26 @@ test "a ring takes eight cuts and no more" {
   expect worn.cut(1)
   expect not worn.cut(1)
   expect worn.cut_count() == 8
+}
+
+test "only a tried ring is pencilled, and only up to its eighth cut" {
+  var bell = sample([4], plan: [4; 6])
+  expect not bell.pencil(0)
+  expect bell.pencil(3) and not bell.pencil(3)
+  expect bell.plan == [0, 0, 0, 7, 0, 0, 0, 0] and chord(bell) == [32, 39, 47, 62, 51]
+}
+
+test "rubbing out stops at the real cuts" {
+  var bell = sample(trial_cuts, plan: good_plan)
+  expect bell.rub_out(0) and not bell.rub_out(0)
+  expect bell.plan == [0, 0, 2, 1, 0, 1, 0, 2]
+  expect bell.rub_out_plan() and not bell.rub_out_plan()
+  expect bell == sample(trial_cuts)
+}
+
+test "a cut uses up one of its own ring's pencilled cuts, and hanging clears the rest" {
+  var bell = sample([4], plan: [4; 7])
+  expect bell.cut(3) and bell.cut(0)
+  expect bell.plan == [0, 0, 0, 6, 0, 0, 0, 0]
+  expect bell.hang() and not bell.has_plan() and not bell.pencil(3)
 }

@@ -26,14 +26,21 @@ pub const sample_casting = Casting {
 }
 
 pub const trial_cuts: List<Int> = [1, 2, 3, 4, 5, 6, 7, 8]
-pub const true_cuts: List<Int> = trial_cuts + [1, 3, 3, 4, 6, 8, 8]
+pub const good_plan: List<Int> = [1, 3, 3, 4, 6, 8, 8]
+pub const true_cuts: List<Int> = trial_cuts + good_plan
 
 // These leave it sweet, at +3 +3 +1 +2 +4, and a cut each from rings 2, 5 and 7 short of true.
 pub const nearly_there: List<Int> = [1, 1, 3, 3, 3, 4, 4, 6, 6, 8, 8, 8]
 
-// The sample bell after cuts from the rings with these numbers.
-pub fn sample(numbers: [Int], mold: Mold = :wren, casting: Casting = sample_casting) -> Bell {
+// The sample bell after cuts from the rings with these numbers, and with those of `plan` pencilled.
+pub fn sample(
+  numbers: [Int],
+  mold: Mold = :wren,
+  casting: Casting = sample_casting,
+  plan: [Int] = [],
+) -> Bell {
   var bell = Bell(mold, casting)
   for number in numbers { _ = bell.cut(number - 1) }
+  for number in plan { _ = bell.pencil(number - 1) }
   bell
 }

@@ -6,7 +6,13 @@ import ./molds { Mold }
 import ./tones { Tone }
 
 // Everything that the player can do to a bell, short of melting it down.
-pub type Move = cut(Ring) | name(tone: Tone, ring: Ring?) | hang
+pub type Move =
+  | cut(Ring)
+  | name(tone: Tone, ring: Ring?)
+  | hang
+  | pencil(Ring)
+  | rub_out(Ring)
+  | rub_out_plan
 
 // `changes` counts the moves and recasts, which tells the later of two saves.
 pub type Tower { pub readonly bells: List<Bell>, pub readonly changes: Size = 0 }
@@ -49,9 +55,16 @@ pub fn Tower.apply(edit self, seen: Bell, move: Move) -> Bool {
   // It's still the same bell, whatever the move.
   claim @bell(mold).cast_as() == before.cast_as()
 
-  // Until it's hung, nothing that's meant for it is refused but a ninth cut.
+  // Until it's hung, a move that's meant for it is refused only for these reasons.
   claim if before == seen and not before.is_hung {
-    result or (move is :cut(ring) and before.depths[ring] == max_depth)
+    result == match move {
+      :cut(ring) => before.depths[ring] < max_depth
+      :pencil(ring) =>
+        before.depths[ring] > 0 and before.depths[ring] + before.plan[ring] < max_depth
+      :rub_out(ring) => before.plan[ring] > 0
+      :rub_out_plan => before.has_plan()
+      :name(_, _) | :hang => true
+    }
   }
 
   // Only a cut takes metal, only naming changes a name, and only hanging hangs the bell.
@@ -69,12 +82,24 @@ pub fn Tower.apply(edit self, seen: Bell, move: Move) -> Bool {
 
   claim @bell(mold).is_hung == (before.is_hung or (result and move == :hang))
 
+  claim every ring: Ring {
+    @bell(mold).plan[ring] == match move {
+      :pencil(marked) if result and marked == ring => before.plan[ring] + 1
+      :rub_out(marked) | :cut(marked) if result and marked == ring => max(0, before.plan[ring] - 1)
+      :rub_out_plan | :hang if result => 0
+      else => before.plan[ring]
+    }
+  }
+
   edit bell = @bells[Int(seen.mold)]
   if bell != seen { return false }
   is_done = match move {
     :cut(ring) => bell.cut(ring)
     :name(tone, ring) => bell.name(tone, ring)
     :hang => bell.hang()
+    :pencil(ring) => bell.pencil(ring)
+    :rub_out(ring) => bell.rub_out(ring)
+    :rub_out_plan => bell.rub_out_plan()
   }
 
   if is_done { @changes += 1 }

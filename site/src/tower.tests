@@ -19,6 +19,19 @@ test "a save with its bells out of order, or a number out of range, isn't read" 
   expect json.try_decode<Tower>(saved.replace(sound, damaged)) is none
 }
 
+test "a save whose plan couldn't have been pencilled isn't read" {
+  saved = save_of(sample([1], plan: [1; 7]))
+  expect json.try_decode<Tower>(saved) is not none
+
+  (sound, damaged) = each(
+    (`"plan":[7,0`, `"plan":[8,0`),
+    (`"plan":[7,0`, `"plan":[-1,0`),
+    (`"plan":[7,0`, `"plan":[7,1`),
+    (`"is_hung":false`, `"is_hung":true`),
+  )
+  expect json.try_decode<Tower>(saved.replace(sound, damaged)) is none
+}
+
 test "an older build's save has had no changes, and only those that are made count" {
   var tower = json.decode<Tower>(save_of(sample([4])))
   expect tower.changes == 0
