@@ -11,7 +11,8 @@ pub type Cuts = [Depth; ring_count]
 
 const no_cuts: Cuts = [0; ring_count]
 
-// `plan` has the cuts that are only pencilled in.
+// `plan` has the cuts that are only pencilled in. If the latest cuts were a plan's, they're in
+// `last_plan`, and there's no `last_cut`.
 pub type Bell {
   pub readonly mold: Mold,
   casting: Casting,
@@ -20,6 +21,7 @@ pub type Bell {
   pub readonly guesses: [Ring?; tone_count] = [none; tone_count],
   pub readonly is_hung: Bool = false,
   pub readonly plan: Cuts = no_cuts,
+  pub readonly last_plan: Cuts = no_cuts,
 }
   // A plan can always be cut, and has no ring whose figures are still a secret.
   claim every ring in 0..ring_count {
@@ -112,12 +114,19 @@ pub fn Bell.cut(edit self, ring: Ring) -> Bool {
   }
 
   claim @last_cut == if result { some(ring) } else { old @last_cut }
-  claim identical(self, Bell { ..old self, depths: @depths, last_cut: @last_cut, plan: @plan })
+  claim identical(self, Bell {
+    ..old self,
+    depths: @depths,
+    last_cut: @last_cut,
+    plan: @plan,
+    last_plan: @last_plan,
+  })
 
   if not @can_cut(ring) { return false }
   if @plan[ring] > 0 { @plan[ring] -= 1 }
   @depths[ring] += 1
   @last_cut = ring
+  @last_plan = no_cuts
   true
 }
 
@@ -130,9 +139,19 @@ pub fn Bell.measured(self, ring: Ring, tone: Tone) -> Int? {
   @casting.drop(ring, tone)
 }
 
-// How far the latest cut lowered this tone.
+// How far these cuts lower a tone, going by the notebook. An uncut ring has no figure to add.
+fn Bell.measured_fall(self, cuts: Cuts, tone: Tone) -> Int {
+  var cents = 0
+  for ring in 0..ring_count {
+    if @measured(ring, tone) is some(drop) { cents += cuts[ring] * drop }
+  }
+
+  cents
+}
+
+// How far the latest cut, or the whole of the latest plan, lowered this tone.
 pub fn Bell.last_move(self, tone: Tone) -> Int {
-  ring = @last_cut else return 0
+  ring = @last_cut else return @measured_fall(@last_plan, tone)
 
   // A damaged save may name a ring that was never cut.
   @measured(ring, tone) else 0
@@ -193,6 +212,36 @@ pub fn Bell.rub_out_plan(edit self) -> Bool {
 
   if not @has_plan() { return false }
   @plan = no_cuts
+  true
+}
+
+// Where the whole plan would leave a tone.
+pub fn Bell.planned_cents(self, tone: Tone) -> Int { @cents(tone) - @measured_fall(@plan, tone) }
+
+pub fn Bell.planned_tuning(self, tone: Tone) -> Tuning {
+  tuning_of(@planned_cents(tone), @mold.tolerance)
+}
+
+// Takes every pencilled cut at once. Returns false, and takes nothing, if there are none.
+pub fn Bell.cut_plan(edit self) -> Bool {
+  claim result == old @has_plan()
+  claim result or identical(self, old self)
+  claim every ring in 0..ring_count {
+    @depths[ring] == old @depths[ring] + old @plan[ring] and @plan[ring] == 0
+  }
+
+  claim identical(self, Bell {
+    ..old self,
+    depths: @depths,
+    last_cut: @last_cut,
+    plan: @plan,
+    last_plan: @last_plan,
+  })
+
+  if not @has_plan() { return false }
+  @last_cut = none
+  @last_plan = replace(edit @plan, no_cuts)
+  for ring in 0..ring_count { @depths[ring] += @last_plan[ring] }
   true
 }
 

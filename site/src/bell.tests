@@ -45,3 +45,34 @@ test "a cut uses up one of its own ring's pencilled cuts, and hanging clears the
   expect bell.plan == [0, 0, 0, 6, 0, 0, 0, 0]
   expect bell.hang() and not bell.has_plan() and not bell.pencil(3)
 }
+
+test "a plan is cut all at once, and a later cut's fall is its own" {
+  var bell = sample(trial_cuts, plan: good_plan)
+  expect bell.cut_plan() and not bell.cut_plan()
+  expect bell.depths == [2, 1, 3, 2, 1, 2, 1, 3] and chord(bell) == [0, 0, 0, 0, 0]
+  expect Tone.all.map(tone => bell.last_move(tone)) == [26, 20, 30, 39, 24]
+  expect bell.cut(1)
+  expect Tone.all.map(tone => bell.last_move(tone)) == [2, 0, 0, 0, 4]
+}
+
+test "any plan shows and leaves the tones that its cuts would, one at a time" (
+  mold: Mold,
+  seed: u32,
+  cuts: List<Ring>,
+  wishes: List<Ring>,
+) {
+  var bell = Bell(mold, mold.cast(seed))
+  for ring in cuts { _ = bell.cut(ring) }
+
+  var stepped = copy bell
+  before = chord(bell)
+  for ring in wishes {
+    is_allowed = stepped.depths[ring] > 0 and stepped.cut(ring)
+    expect bell.pencil(ring) == is_allowed
+  }
+
+  expect chord(bell) == before
+  expect Tone.all.map(tone => bell.planned_cents(tone)) == chord(stepped)
+  expect bell.cut_plan() == (chord(stepped) != before)
+  expect bell.depths == stepped.depths and not bell.has_plan()
+}

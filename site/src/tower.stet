@@ -13,6 +13,7 @@ pub type Move =
   | pencil(Ring)
   | rub_out(Ring)
   | rub_out_plan
+  | cut_plan
 
 // `changes` counts the moves and recasts, which tells the later of two saves.
 pub type Tower { pub readonly bells: List<Bell>, pub readonly changes: Size = 0 }
@@ -62,14 +63,19 @@ pub fn Tower.apply(edit self, seen: Bell, move: Move) -> Bool {
       :pencil(ring) =>
         before.depths[ring] > 0 and before.depths[ring] + before.plan[ring] < max_depth
       :rub_out(ring) => before.plan[ring] > 0
-      :rub_out_plan => before.has_plan()
+      :rub_out_plan | :cut_plan => before.has_plan()
       :name(_, _) | :hang => true
     }
   }
 
-  // Only a cut takes metal, only naming changes a name, and only hanging hangs the bell.
+  // Only cutting takes metal, only naming changes a name, and only hanging hangs the bell.
   claim every ring: Ring {
-    @bell(mold).depths[ring] == before.depths[ring] + Int(result and move == :cut(ring))
+    @bell(mold).depths[ring]
+      == before.depths[ring] + match move {
+        :cut(shaved) if result and shaved == ring => 1
+        :cut_plan if result => before.plan[ring]
+        else => 0
+      }
   }
 
   claim every tone: Tone {
@@ -86,7 +92,7 @@ pub fn Tower.apply(edit self, seen: Bell, move: Move) -> Bool {
     @bell(mold).plan[ring] == match move {
       :pencil(marked) if result and marked == ring => before.plan[ring] + 1
       :rub_out(marked) | :cut(marked) if result and marked == ring => max(0, before.plan[ring] - 1)
-      :rub_out_plan | :hang if result => 0
+      :rub_out_plan | :cut_plan | :hang if result => 0
       else => before.plan[ring]
     }
   }
@@ -100,6 +106,7 @@ pub fn Tower.apply(edit self, seen: Bell, move: Move) -> Bool {
     :pencil(ring) => bell.pencil(ring)
     :rub_out(ring) => bell.rub_out(ring)
     :rub_out_plan => bell.rub_out_plan()
+    :cut_plan => bell.cut_plan()
   }
 
   if is_done { @changes += 1 }
