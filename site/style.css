@@ -13,6 +13,7 @@
   --brass: #f0c274;
   --sweet: #8fdca4;
   --flat: #ff8f7d;
+  --graphite: #c3d0dc;
 }
 
 body {

@@ -215,6 +215,11 @@ pub fn Bell.rub_out_plan(edit self) -> Bool {
   true
 }
 
+// Whether the two differ in nothing but their plans.
+pub fn Bell.is_same_but_for_plan(self, other: Bell) -> Bool {
+  Bell { ..self, plan: no_cuts } == Bell { ..other, plan: no_cuts }
+}
+
 // Where the whole plan would leave a tone.
 pub fn Bell.planned_cents(self, tone: Tone) -> Int { @cents(tone) - @measured_fall(@plan, tone) }
 

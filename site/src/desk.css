@@ -1,6 +1,6 @@
 /* The margin is the column to the left of the five tones' columns. */
 .desk {
-  --margin: 8.5rem;
+  --margin: 11.25rem;
   padding: 0.75rem 1.1rem;
   border: 1px solid var(--seam);
   border-radius: 0.9rem;
@@ -19,5 +19,9 @@ footer {
 .end { margin-left: auto }
 
 @media (max-width: 56rem) {
-  .desk { --margin: 4.9rem; padding: 0.75rem 0.5rem }
+  .desk { padding: 0.75rem 0.5rem }
+}
+
+@media (max-width: 32rem) {
+  .desk { --margin: 4.9rem }
 }

@@ -44,10 +44,12 @@ pub var chosen_ring: Ring = 0
 // The picture starts its animation again whenever this goes up.
 pub var strikes = 0
 
-// Advice is kept with the bell that it was for, and is shown only until that changes.
+// Advice is kept with the bell that it was for, and is shown only until that changes. The founder
+// pays no heed to the pencil.
 var consultation: (Bell, Advice)? = none
 
-pub live advice: Advice? = if @consultation is some((heard, said)) and heard == @bell {
+pub live advice: Advice? = if @consultation is some((heard, said))
+    and heard.is_same_but_for_plan(@bell) {
   said
 } else {
   none
@@ -186,6 +188,10 @@ pub action cut(ring: Ring) {
 }
 
 pub fn name(tone: Tone, ring: Ring?) { _ = apply(@bell, :name(tone, ring)) }
+
+pub fn pencil(ring: Ring) { _ = apply(@bell, :pencil(ring)) }
+
+pub fn rub_out(ring: Ring) { _ = apply(@bell, :rub_out(ring)) }
 
 fn agrees_to_hang(seen: Bell) -> Bool {
   await dialog.confirm(

@@ -3,7 +3,7 @@ import widgets/shortcuts { Command }
 import ./casting { Ring, ring_count }
 import ./foundry
 
-type Order = choose(Ring) | cut | strike | hear_in_tune
+type Order = choose(Ring) | cut | pencil | rub_out | strike | hear_in_tune
 
 const ring_keys = List.filled_by(ring_count, ring => Command {
   id: Order.choose(ring),
@@ -13,6 +13,8 @@ const ring_keys = List.filled_by(ring_count, ring => Command {
 
 const tool_keys: List<Command<Order>> = [
   Command { id: :cut, label: "Cut it", keys: "c" },
+  Command { id: :pencil, label: "Pencil a cut", keys: "p" },
+  Command { id: :rub_out, label: "Rub one out", keys: "r" },
   Command { id: :strike, label: "Strike", keys: "s" },
   Command { id: :hear_in_tune, label: "Hear it in tune", keys: "t" },
 ]
@@ -27,6 +29,8 @@ pub fn press(event: KeyEvent) {
   match order {
     :choose(ring) => foundry.choose_ring(ring)
     :cut => foundry.cut(foundry.chosen_ring)
+    :pencil => foundry.pencil(foundry.chosen_ring)
+    :rub_out => foundry.rub_out(foundry.chosen_ring)
     :strike => foundry.strike()
     :hear_in_tune => foundry.hear_in_tune()
   }

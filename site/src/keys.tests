@@ -1,7 +1,7 @@
 import test_tabs { wait }
-import ./samples { sample }
+import ./samples { sample, trial_cuts }
 import ./speaker { Speaker }
-import ./visits { SilentSpeaker, open_with, readings }
+import ./visits { SilentSpeaker, no_plan, open_with, pencilled, readings }
 
 with test_tabs, Speaker = SilentSpeaker {}
 
@@ -15,6 +15,20 @@ test "the keys choose, cut and strike" {
   tab.press("t")
   expect Speaker.play.calls.map(call => call.args.waves[2].hertz.to_fixed(0))
     == ["506", "506", "494"]
+}
+
+test "P and R pencil and rub out a cut from the chosen ring" {
+  tab = open_with(sample(trial_cuts))
+  for key in ["3", "p", "p", "8", "p", "3", "r", "5", "r"] { tab.press(key) }
+  expect pencilled(tab) == "0 0 1 0 0 0 0 1" and readings(tab) == "+26 +20 +30 +39 +24"
+}
+
+test "the keys still work once the button that had the focus is disabled" {
+  tab = open_with(sample([1], plan: [1]))
+  tab.click("Rub out a cut from ring 1")
+  expect pencilled(tab) == no_plan
+  tab.press("p")
+  expect pencilled(tab) == "1 0 0 0 0 0 0 0"
 }
 
 test "holding the key takes one cut" {

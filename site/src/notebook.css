@@ -33,12 +33,15 @@ hgroup p { margin: 0; color: var(--ash); font-size: 0.78rem }
 .pages :global(tr) { height: auto; background: none; box-shadow: none }
 .pages :global(tr:has(.ring[aria-pressed=true])) { background: #f0c2741f }
 
+/* On a phone the margin is too narrow for both, so the pencil goes under the ring's number. */
+.margin { display: flex; flex-wrap: wrap; align-items: center }
+
 .ring {
+  flex: 1 0 4.5rem;
   display: flex;
   align-items: center;
   justify-content: start;
   gap: 0.4rem;
-  width: 100%;
   height: calc(var(--line) - 2px);
   min-height: 0;
   padding-left: 0.3rem;
@@ -59,6 +62,24 @@ hgroup p { margin: 0; color: var(--ash); font-size: 0.78rem }
 }
 
 .ring[aria-pressed=true] b { background: var(--brass); color: #241705 }
+
+.pencil { display: flex; align-items: center; width: 4.9rem; color: var(--graphite) }
+
+.pencil button {
+  display: grid;
+  flex: 1;
+  place-items: center;
+  height: calc(var(--line) - 4px);
+  min-height: 0;
+  margin-block: 1px;
+  border-radius: 0.3rem;
+}
+
+.pencil button:enabled { background: #c3d0dc14 }
+.pencil button:enabled:hover { background: #c3d0dc33 }
+.pencil button:disabled { opacity: 0.25 }
+.pencilled { width: 1.2rem; font-style: italic; font-weight: 700 }
+.pencilled.blank { color: #8d7f6c; font-weight: 400 }
 
 .figure {
   display: inline-block;

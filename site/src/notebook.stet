@@ -1,5 +1,6 @@
 // The record of what each ring's cut did, where the player names the ring that governs each tone.
 import fields
+import icons { Icon }
 import extra/data_table
 import ./bell { Bell }
 import ./casting { Ring, ring_count }
@@ -27,7 +28,10 @@ pub view Notebook(bell: Bell) {
         if Tone.from_name(field) is some(tone) {
           <Figure bell={bell} ring={line.ring} tone={tone}/>
         } else {
-          <RingButton bell={bell} ring={line.ring}/>
+          <div class="margin">
+            <RingButton bell={bell} ring={line.ring}/>
+            if not bell.is_hung { <Pencil bell={bell} ring={line.ring}/> }
+          </div>
         }
       }
     </data_table.Table>
@@ -55,6 +59,30 @@ view RingButton(bell: Bell, ring: Ring) {
     <span class="depth">{Int(bell.depths[ring]).with_noun("cut", "cuts")}</span>
     if bell.spare(ring) is some(spare) { <span class="spare wide-only">"{spare} spare"</span> }
   </button>
+}
+
+view Pencil(bell: Bell, ring: Ring) {
+  cuts = bell.plan[ring]
+
+  <div class="pencil" role="group" aria-label="Ring {ring + 1}'s pencilled cuts">
+    <button
+      class="plain"
+      aria-label="Rub out a cut from ring {ring + 1}"
+      disabled={cuts == 0}
+      on.click={foundry.rub_out(ring)}
+    >
+      <Icon name={icons.eraser}/>
+    </button>
+    <span class="pencilled" class.blank={cuts == 0}>"{cuts}"</span>
+    <button
+      class="plain"
+      aria-label="Pencil a cut from ring {ring + 1}"
+      disabled={not bell.can_pencil(ring)}
+      on.click={foundry.pencil(ring)}
+    >
+      <Icon name={icons.pencil}/>
+    </button>
+  </div>
 }
 
 view Figure(bell: Bell, ring: Ring, tone: Tone) {

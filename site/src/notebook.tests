@@ -1,7 +1,7 @@
 import test_tabs { BrowserTab, css }
-import ./samples { sample, trial_cuts }
+import ./samples { good_plan, nearly_there, sample, trial_cuts }
 import ./speaker { Speaker }
-import ./visits { SilentSpeaker, cut_rings, open_with, readings }
+import ./visits { SilentSpeaker, cut_rings, no_plan, open_with, pencil_rings, pencilled, readings }
 
 with test_tabs, Speaker = SilentSpeaker {}
 
@@ -49,4 +49,42 @@ test "picking a ring from the list circles its figure, and is remembered" {
   expect circled(tab) == ["−3"]
   tab.type(hum_field, "?")
   expect circled(tab).is_empty()
+}
+
+test "each row shows its pencilled cuts, and its buttons neither cut nor choose the ring" {
+  tab = open_with(sample(trial_cuts))
+  tab.click("Choose ring 5")
+  expect pencilled(tab) == no_plan and tab.is_disabled("Rub out a cut from ring 8")
+  pencil_rings(tab, good_plan)
+  expect pencilled(tab) == "1 0 2 1 0 1 0 2"
+  tab.click("Rub out a cut from ring 8")
+  expect pencilled(tab) == "1 0 2 1 0 1 0 1"
+  expect tab.texts(css(".depth")) == List.filled(8, "1 cut") and tab.is_visible("Cut ring 5")
+  expect readings(tab) == "+26 +20 +30 +39 +24"
+}
+
+test "only a tried ring can be pencilled, by button or by key, and only up to eight cuts" {
+  tab = open_with(sample([4]))
+  for number in [1, 2, 3, 5, 6, 7, 8] {
+    expect tab.is_disabled("Pencil a cut from ring {number}")
+    tab.press("{number}")
+    tab.press("p")
+  }
+
+  pencil_rings(tab, [4; 7])
+  expect tab.is_disabled("Pencil a cut from ring 4")
+  tab.press("4")
+  tab.press("p")
+  expect pencilled(tab) == "0 0 0 7 0 0 0 0" and tab.count(css(".overtaken")) == 0
+}
+
+test "the founder's answer and her ring outlast pencilling and rubbing out" {
+  tab = open_with(sample(nearly_there + [2, 7]))
+  tab.click("Ask the founder")
+  words = tab.texts(css(".remarks"))
+  expect tab.has_text(css(".remarks"), "Take a cut from ring 5.")
+  for label in ["Pencil a cut from ring 2", "Rub out a cut from ring 2"] {
+    tab.click(label)
+    expect tab.texts(css(".remarks")) == words and tab.is_visible("Cut ring 5")
+  }
 }

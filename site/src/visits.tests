@@ -40,6 +40,15 @@ pub fn cut_rings(tab: BrowserTab, numbers: [Int]) {
   }
 }
 
+pub fn pencil_rings(tab: BrowserTab, numbers: [Int]) {
+  for number in numbers { tab.click("Pencil a cut from ring {number}") }
+}
+
+// Each ring's pencilled cuts, from the crown down.
+pub fn pencilled(tab: BrowserTab) -> Text { tab.texts(css(".pencilled")).join(" ") }
+
+pub const no_plan = "0 0 0 0 0 0 0 0"
+
 pub fn name_rings(tab: BrowserTab, numbers: [Int]) {
   for i, number in numbers {
     tab.type("The ring that governs the {Tone.all[i].name}", "{number}")
