@@ -23,10 +23,10 @@ claim before Tower.recast(_, seen, _) {
   foundry.agrees_to_melt(seen) returned true and dialog.confirm returned true
 }
 
-// Nor is one hung, unless it's sweet and has all five names.
+// Nor is one hung, unless it's sweet, has all five names and has no plan.
 claim before foundry.apply(seen, move) {
   move != :hang
-    or Bell.is_finished(seen) returned true
+    or (Bell.is_finished(seen) returned true and Bell.has_plan(seen) returned false)
     or (foundry.agrees_to_hang(seen) returned true and dialog.confirm returned true)
 }
 

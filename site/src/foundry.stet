@@ -208,7 +208,7 @@ pub action hang() {
   skip if running
 
   seen = @bell
-  if not seen.is_finished() and not await agrees_to_hang(seen) { return }
+  if (seen.has_plan() or not seen.is_finished()) and not await agrees_to_hang(seen) { return }
   choose_bell(seen.mold)
   if not apply(seen, :hang) { return }
   strike()

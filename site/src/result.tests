@@ -1,7 +1,9 @@
 import test_tabs { BrowserTab, css, open_tab, wait }
-import ./samples { sample, trial_cuts, true_cuts }
+import ./samples { good_plan, nearly_there, sample, trial_cuts, true_cuts }
 import ./speaker { Speaker }
-import ./visits { SilentSpeaker, choose_bell, cut_rings, name_rings, open_with, readings }
+import ./visits {
+  SilentSpeaker, choose_bell, cut_rings, name_rings, no_plan, open_with, pencilled, readings,
+}
 
 with test_tabs, Speaker = SilentSpeaker {}
 
@@ -45,6 +47,40 @@ test "hanging an unfinished bell asks first, and says what's unfinished" {
   expect tab.is_visible("Wren rings sour") and not tab.is_visible("Cut ring 1")
   expect tab.texts(css(".stars")) == ["☆☆☆"]
   expect tab.count(css(".bright")) == 0 and tab.count(css(".sour")) == 1
+}
+
+test "a finished bell with a plan is hung only after a yes, and without the plan's cuts" {
+  tab = open_with(sample(nearly_there + [2, 7], plan: [2]))
+  name_rings(tab, [4, 1, 3, 8, 6])
+  tab.click("Hang the bell")
+  expect tab.is_visible(
+    "Its 1 pencilled cut won't be taken. Once it's hung, the cuts and the names are final."
+  )
+  tab.click("Keep working")
+  expect pencilled(tab) == "0 1 0 0 0 0 0 0"
+  tab.click("Hang the bell")
+  tab.click("Hang it anyway")
+  expect readings(tab) == "0 +3 +1 0 0" and tab.texts(css(".stars")) == ["★★☆"]
+
+  saved = tab.stored(:local, "bells")
+  tab.press("p")
+  expect tab.count(css(".pencil")) == 0 and tab.stored(:local, "bells") == saved
+}
+
+test "the question counts a plan's cuts, after what's unfinished in the real metal" {
+  tab = open_with(sample(trial_cuts, plan: good_plan))
+  tab.click("Hang the bell")
+  expect tab.has_text(
+    css("dialog"),
+    "It has 5 tones out of tune and 5 rings unnamed. Its 7 pencilled cuts won't be taken.",
+  )
+}
+
+test "recasting clears the plan" {
+  tab = open_with(sample(trial_cuts, plan: good_plan))
+  tab.click("Recast")
+  tab.click("Melt it down")
+  expect pencilled(tab) == no_plan
 }
 
 test "recasting asks first, and gives a different bell rather than the old one uncut" {

@@ -17,7 +17,15 @@ pub fn unfinished_work(bell: Bell) -> Text {
   var faults = List<Text>()
   if sour > 0 { faults.push("{sour.with_noun("tone", "tones")} out of tune") }
   if unnamed > 0 { faults.push("{unnamed.with_noun("ring", "rings")} unnamed") }
-  "It has {listed(faults)}. Once it's hung, the cuts and the names are final."
+
+  var words = ""
+  if not faults.is_empty() { words.add("It has {listed(faults)}. ") }
+  if bell.has_plan() {
+    cuts = bell.pencilled_count().with_noun("pencilled cut", "pencilled cuts")
+    words.add("Its {cuts} won't be taken. ")
+  }
+
+  "{words}Once it's hung, the cuts and the names are final."
 }
 
 // What's said beside the Cut button. The founder's advice takes the place of the usual guidance.
