@@ -24,9 +24,13 @@ hgroup p { margin: 0; color: var(--ash) }
 .bench {
   display: grid;
   grid-template-columns: minmax(0, 1fr) minmax(30rem, 1fr);
-  gap: 1rem 2.5rem;
+  gap: 0 2.5rem;
   align-items: start;
 }
+
+/* The plan goes under the lathe, and the desk stands beside them both. */
+.bench > :global(.desk) { grid-area: 1 / 2 / span 2 }
+.bench > :global(.plan) { align-self: end; margin-top: 0.5rem }
 
 @media (max-height: 50rem) {
   .foundry { padding-block: 0.4rem }
@@ -44,8 +48,10 @@ hgroup p { margin: 0; color: var(--ash) }
   hgroup { flex-basis: 100%; text-align: center }
   h1 { font-size: 1.6rem }
   .tools { flex-wrap: wrap; justify-content: center }
-  .bench { grid-template-columns: minmax(0, 1fr) }
+  .bench { grid-template-columns: minmax(0, 1fr); row-gap: 1rem }
+  .bench > :global(.desk) { grid-area: auto }
+  .bench > :global(.plan) { margin-top: 0 }
 
   /* This keeps the focus clear of the console, which sticks to the bottom of the window. */
-  .bench :global(:is(.desk, .picture) *) { scroll-margin-bottom: 15rem }
+  .bench :global(:is(.desk, .picture, .plan) *) { scroll-margin-bottom: 15rem }
 }

@@ -12,6 +12,7 @@ import ./foundry
 import ./help { Help }
 import ./keys
 import ./lathe { Lathe }
+import ./plan { Plan }
 import ./sound
 import ./speaker { Speaker, WebSpeaker }
 import ./tower { Tower }
@@ -66,6 +67,7 @@ view Page() {
         <div class="bench">
           <Lathe bell={foundry.bell}/>
           <Desk bell={foundry.bell}/>
+          if not foundry.bell.is_hung { <Plan bell={foundry.bell}/> }
         </div>
       </tabs.Panel>
     } else {

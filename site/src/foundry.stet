@@ -174,6 +174,8 @@ pub fn strike() {
 
 pub fn hear_in_tune() { listen_to(score.in_tune(@bell.mold)) }
 
+pub fn hear_plan() { listen_to(score.planned(@bell)) }
+
 pub fn hear_alone(tone: Tone) { listen_to(score.alone(@bell, tone)) }
 
 // Cuts a ring, and strikes the bell when the lathe stops. A double click takes only one cut.
@@ -192,6 +194,8 @@ pub fn name(tone: Tone, ring: Ring?) { _ = apply(@bell, :name(tone, ring)) }
 pub fn pencil(ring: Ring) { _ = apply(@bell, :pencil(ring)) }
 
 pub fn rub_out(ring: Ring) { _ = apply(@bell, :rub_out(ring)) }
+
+pub fn rub_out_plan() { _ = apply(@bell, :rub_out_plan) }
 
 fn agrees_to_hang(seen: Bell) -> Bool {
   await dialog.confirm(

@@ -3,7 +3,7 @@
 .legend {
   display: flex;
   flex-direction: column;
-  padding-bottom: 3.5rem;
+  padding-bottom: 4.75rem;
   color: var(--ash);
   font-size: 0.78rem;
 }
@@ -49,7 +49,7 @@
 .track {
   position: relative;
   width: 1.5rem;
-  height: clamp(5.5rem, 55dvh - 19.5rem, 15rem);
+  height: clamp(5.5rem, 55dvh - 20.75rem, 15rem);
   margin: 0.5rem 0;
   border-radius: 0.3rem;
   background: #0d0a08;
@@ -77,6 +77,29 @@
   font-size: 0.72rem;
 }
 
+/* The plan's sign is a pencil's point, beside the track and again beside its figure. */
+.plan-mark, .planned { color: var(--graphite) }
+.would-be-sweet { color: var(--sweet) }
+.would-be-flat { color: var(--flat) }
+
+.plan-mark::before, .planned::before, .legend .whole-plan::before {
+  content: "";
+  display: inline-block;
+  width: 0.55rem;
+  height: 0.65rem;
+  background: currentColor;
+  clip-path: polygon(0 0, 100% 50%, 0 100%);
+}
+
+.legend .whole-plan::before { margin-inline: 0.25rem 0.6rem; color: var(--graphite) }
+.plan-mark { border-top: 1px solid }
+.plan-mark::before { position: absolute; top: -0.36rem; right: 100% }
+.planned::before { margin-right: 0.2rem }
+.planned { font-size: 0.95rem; font-style: italic; white-space: nowrap }
+
+/* This keeps its room when it's empty, so that the notebook doesn't move under the pencil. */
+.plan-line { position: relative; height: 1.25rem; line-height: 1.25rem }
+
 .too-far { color: var(--flat); font-weight: 700 }
 
 @media (max-width: 76rem) {
@@ -84,6 +107,6 @@
 }
 
 @media (max-width: 56rem) {
-  .tone { font-size: 0.8rem }
+  .tone, .planned { font-size: 0.8rem }
   .track { width: 1rem; height: 6.5rem }
 }

@@ -1,4 +1,5 @@
-// A gauge for each tone: where it is, how far the last cut moved it, and where the next would go.
+// A gauge for each tone: where it is, how far the last cut moved it, and where the next cut or the
+// whole plan would take it.
 import icons { Icon }
 import ./bell { Bell, tuning_of }
 import ./dial { height, signed }
@@ -13,6 +14,7 @@ pub view Gauges(bell: Bell) {
       <ul>
         <li class="now">"now"</li>
         <li class="next">"next cut"</li>
+        if not bell.is_hung { <li class="whole-plan">"plan"</li> }
         <li class="goal">"sweet ±{bell.mold.tolerance}"</li>
       </ul>
     </div>
@@ -45,7 +47,17 @@ view Gauge(bell: Bell, tone: Tone) {
     <span class="moved">
       if moved > 0 { "fell {moved}" }
     </span>
+    <span class="plan-line">
+      if bell.has_plan() { <PlannedFigure bell={bell} tone={tone}/> }
+    </span>
   </div>
+}
+
+view PlannedFigure(bell: Bell, tone: Tone) {
+  <span class="sr-only">"After the plan: "</span>
+  <b class="planned would-be-{bell.planned_tuning(tone).name}">
+    {signed(bell.planned_cents(tone))}
+  </b>
 }
 
 view Track(bell: Bell, tone: Tone) {
@@ -65,6 +77,12 @@ view Track(bell: Bell, tone: Tone) {
         <span class="sr-only">"After the next cut: "</span>
         <small>{signed(next)}</small>
       </div>
+    }
+    if bell.has_plan() {
+      <div
+        class="plan-mark would-be-{bell.planned_tuning(tone).name}"
+        style.bottom="{height(bell, bell.planned_cents(tone))}%"
+      ></div>
     }
   </div>
 }

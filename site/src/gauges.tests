@@ -47,6 +47,16 @@ test "the marks on a gauge are drawn at their pitches" {
   expect drawn.replace(" ", "").contains(style)
 }
 
+test "the plan's mark is drawn at its pitch, or at the foot of the track, and colored by its tuning" {
+  tab = open_with(sample([4], plan: [4; 7]))
+  (mark, style) = each(
+    (".tone-hum .plan-mark.would-be-flat", "bottom:0%"),
+    (".tone-prime .plan-mark.would-be-sharp", "bottom:50%"),
+  )
+  drawn = tab.attribute(css(mark), "style") else ""
+  expect drawn.replace(" ", "").contains(style)
+}
+
 test "a double click takes one cut, and striking takes none" {
   tab = open_with(sample([]))
   tab.double_click("Cut ring 1")

@@ -1,7 +1,7 @@
 .picture {
   display: block;
   width: 100%;
-  max-height: max(22rem, 100dvh - 17.5rem);
+  max-height: max(19rem, 100dvh - 23rem);
   user-select: none;
 }
 

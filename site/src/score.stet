@@ -54,6 +54,8 @@ fn chord(mold: Mold, cents: fn(Tone) -> Int) -> List<Wave> {
 
 pub fn struck(bell: Bell) -> List<Wave> { chord(bell.mold, tone => bell.cents(tone)) }
 
+pub fn planned(bell: Bell) -> List<Wave> { chord(bell.mold, tone => bell.planned_cents(tone)) }
+
 pub fn in_tune(mold: Mold) -> List<Wave> { chord(mold, _ => 0) }
 
 pub fn alone(bell: Bell, tone: Tone) -> List<Wave> {

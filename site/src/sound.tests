@@ -1,5 +1,5 @@
 import test_tabs { wait }
-import ./samples { sample }
+import ./samples { good_plan, sample, trial_cuts }
 import ./visits { SilentSpeaker, choose_bell, cut_rings, open_with }
 
 with test_tabs, Speaker = SilentSpeaker {}
@@ -27,6 +27,21 @@ test "a cut scrapes, and then strikes the bell as it now is" {
   expect Speaker.scrape.calls.size == 1 and Speaker.play.calls.is_empty()
   wait(1s)
   expect last_tones() == "226.7 446.9 542.5 682.9 906.3"
+}
+
+test "the good plan sounds in tune, and a strike still sounds the real metal" {
+  tab = open_with(sample(trial_cuts, plan: good_plan))
+  for label in ["Hear the plan", "Hear it in tune", "Strike"] { tab.click(label) }
+  expect Speaker.play.calls.map(call => call.args.waves)
+    == [score.in_tune(:wren), score.in_tune(:wren), score.struck(sample(trial_cuts))]
+}
+
+test "a plan sounds as a strike does after its cuts" {
+  tab = open_with(sample([1, 4], mold: :robin, plan: [1, 4, 4, 4]))
+  tab.click("Hear the plan")
+  heard = last_pitches()
+  cut_rings(tab, [4, 1, 4, 4])
+  expect last_pitches() == heard
 }
 
 test "a tone can be heard alone, against its true pitch" {

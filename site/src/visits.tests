@@ -59,6 +59,9 @@ pub fn choose_bell(tab: BrowserTab, name: Str) { tab.click(css(".name", text: na
 
 pub fn readings(tab: BrowserTab) -> Text { tab.texts(css(".cents")).join(" ") }
 
+// The figures that the gauges give for the plan.
+pub fn planned(tab: BrowserTab) -> Text { tab.texts(css(".gauge .planned")).join(" ") }
+
 // Visits each bell in turn, without making a move.
 pub fn tower_readings(tab: BrowserTab) -> List<Text> {
   Mold.all.map(mold => {

@@ -2,6 +2,7 @@
 import ./bell { Bell }
 import ./casting { Ring }
 import ./founder { Advice }
+import ./outcome { outcome }
 import ./stage { is_known_to_go_flat, stage, tones_at_risk }
 import ./tones { Tone }
 
@@ -26,6 +27,15 @@ pub fn unfinished_work(bell: Bell) -> Text {
   }
 
   "{words}Once it's hung, the cuts and the names are final."
+}
+
+pub fn plan_result(bell: Bell) -> Text {
+  match outcome(bell) {
+    :flat(tones) => "This plan would leave the {names(tones)} flat for good."
+    :sharp(tones) => "This plan would leave the {names(tones)} sharp."
+    :dead_true => "This plan would ring dead true."
+    :sweet => "This plan would ring sweet."
+  }
 }
 
 // What's said beside the Cut button. The founder's advice takes the place of the usual guidance.
