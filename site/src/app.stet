@@ -31,11 +31,17 @@ claim before foundry.apply(seen, move) {
     or (foundry.agrees_to_hang(seen) returned true and dialog.confirm returned true)
 }
 
+// Nor is a plan cut without a yes about that very bell, of which the plan is a part.
+claim before foundry.apply(seen, move) {
+  move != :cut_plan or (foundry.agrees_to_cut(seen) returned true and dialog.confirm returned true)
+}
+
 // Nothing gets round that yes by making new bells, other than the five that the page opens with.
 claim never uses Bell.new except [Tower.recast, foundry.shown_tower]
 
 // Nothing peeks at a bell by cutting or hanging a copy of it, but the founder when she's asked.
 claim never uses Bell.cut except [foundry.apply, foundry.ask_founder]
+claim never uses Bell.cut_plan except [foundry.apply]
 claim never uses Bell.hang except [foundry.apply]
 
 // A casting is only asked about by way of the methods that secrets.stet covers.

@@ -143,6 +143,7 @@ fn note_outcome(seen: Bell, is_done: Bool) {
 
 pub fn choose_bell(mold: Mold) {
   cut.stop()
+  turn_lathe_for_plan.stop()
   @saved_mold.set(mold)
   choose_ring(0)
   @strikes = 0
@@ -178,15 +179,19 @@ pub fn hear_plan() { listen_to(score.planned(@bell)) }
 
 pub fn hear_alone(tone: Tone) { listen_to(score.alone(@bell, tone)) }
 
-// Cuts a ring, and strikes the bell when the lathe stops. A double click takes only one cut.
-pub action cut(ring: Ring) {
-  skip if running for ring
-
-  if not apply(@bell, :cut(ring)) { return }
+// Sounds the lathe, and strikes the bell when it stops.
+fn turn_lathe() {
   chime.silence()
   sound.scrape(cutting_time)
   await sleep(cutting_time)
   strike()
+}
+
+// A double click takes only one cut.
+pub action cut(ring: Ring) {
+  skip if running for ring
+
+  if apply(@bell, :cut(ring)) { await turn_lathe() }
 }
 
 pub fn name(tone: Tone, ring: Ring?) { _ = apply(@bell, :name(tone, ring)) }
@@ -197,6 +202,38 @@ pub fn rub_out(ring: Ring) { _ = apply(@bell, :rub_out(ring)) }
 
 pub fn rub_out_plan() { _ = apply(@bell, :rub_out_plan) }
 
+fn agrees_to_cut(seen: Bell) -> Bool {
+  await dialog.confirm(
+    "Take {seen.pencilled_count().with_noun("cut", "cuts")} from {seen.mold.label}?",
+    detail: wording.plan_result(seen),
+    accept: "Take the metal",
+    decline: "Keep planning",
+    is_destructive: true,
+  )
+}
+
+// While a question is open, another window may change the bell or choose a different one. So this,
+// `hang` and `recast` note the bell first, and go back to it after a yes.
+pub action cut_plan() {
+  skip if running
+
+  seen = @bell
+  if not await agrees_to_cut(seen) { return }
+  if @bell.mold != seen.mold { choose_bell(seen.mold) }
+  if not apply(seen, :cut_plan) { return }
+  turn_lathe_for_plan()
+
+  // The button that was pressed is now disabled.
+  Window.focus("console")
+}
+
+// This is apart from `cut_plan`, so that choosing another bell can stop it.
+action turn_lathe_for_plan() {
+  restart if running
+
+  await turn_lathe()
+}
+
 fn agrees_to_hang(seen: Bell) -> Bool {
   await dialog.confirm(
     "Hang {seen.mold.label} as it is?",
@@ -206,8 +243,6 @@ fn agrees_to_hang(seen: Bell) -> Bool {
   )
 }
 
-// While a question is open, another window may change the bell or choose a different one. So this
-// and `recast` note the bell first, and go back to it after a yes.
 pub action hang() {
   skip if running
 

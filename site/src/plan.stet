@@ -19,6 +19,7 @@ pub view Plan(bell: Bell) {
       <button disabled={is_empty} on.click={foundry.hear_plan()}>
         <Icon class="wide-only" name={icons.ear}/>"Hear the plan"
       </button>
+      <button disabled={is_empty} on.click={foundry.cut_plan()}>"Cut the plan"</button>
       <button class="ghost" disabled={is_empty} on.click={foundry.rub_out_plan()}>
         <Icon class="wide-only" name={icons.eraser}/>"Rub out the plan"
       </button>

@@ -2,7 +2,8 @@ import test_tabs { BrowserTab, css }
 import ./samples { good_plan, sample, trial_cuts }
 import ./speaker { Speaker }
 import ./visits {
-  SilentSpeaker, cut_rings, no_plan, open_with, pencil_rings, pencilled, planned, readings,
+  SilentSpeaker, cut_plan, cut_rings, no_plan, open_with, pencil_rings, pencilled, planned,
+  readings,
 }
 
 with test_tabs, Speaker = SilentSpeaker {}
@@ -61,10 +62,54 @@ test "the guidance, the warnings, the forecasts and the founder go by the real m
   expect seen[0] == seen[1]
 }
 
-test "rubbing out the plan leaves the metal, and nothing to show or hear" {
+test "rubbing out the plan leaves the metal, and nothing to show, hear or cut" {
   tab = open_with(sample(trial_cuts, plan: good_plan))
   tab.click("Rub out the plan")
   expect pencilled(tab) == no_plan and readings(tab) == tried
   expect tab.count(css(".planned, .plan-mark")) == 0 and not sentence(tab).contains("This plan")
-  expect tab.is_disabled("Hear the plan") and tab.is_disabled("Rub out the plan")
+  expect ["Hear the plan", "Cut the plan", "Rub out the plan"].all(label => tab.is_disabled(label))
+}
+
+test "cutting the plan asks first, and a no changes nothing" {
+  tab = open_with(sample(trial_cuts, plan: good_plan))
+  saved = tab.stored(:local, "bells")
+  tab.click("Cut the plan")
+  expect tab.is_visible("Take 7 cuts from Wren?")
+  expect tab.has_text(css("dialog"), "This plan would ring dead true.")
+  if each(true, false) { tab.click("Keep planning") } else { tab.press("escape") }
+  expect tab.count(css("dialog")) == 0 and tab.stored(:local, "bells") == saved
+  expect readings(tab) == tried and planned(tab) == "0 0 0 0 0"
+}
+
+test "a yes takes every cut, and the gauges give the whole fall, also after a reload" {
+  tab = open_with(sample(trial_cuts))
+  tab.click("Choose ring 5")
+  pencil_rings(tab, good_plan)
+  cut_plan(tab)
+  expect tab.is_visible("Cut ring 5") and tab.is_focused(css(".console"))
+  for _ in 0..2 {
+    expect readings(tab) == "0 0 0 0 0" and pencilled(tab) == no_plan
+    expect tab.texts(css(".depth")).join(", ")
+      == "2 cuts, 1 cut, 3 cuts, 2 cuts, 1 cut, 2 cuts, 1 cut, 3 cuts"
+    expect tab.texts(css(".moved")) == ["fell 26", "fell 20", "fell 30", "fell 39", "fell 24"]
+    tab.reload()
+  }
+}
+
+test "the question warns of a flat tone, and a yes takes all the cuts even so" {
+  tab = open_with(sample(trial_cuts, mold: :bittern, plan: good_plan + [2, 2]))
+  tab.click("Cut the plan")
+  expect tab.is_visible("Take 9 cuts from Bittern?")
+  expect tab.has_text(css("dialog"), "This plan would leave the nominal flat for good.")
+  tab.click("Take the metal")
+  expect readings(tab) == "−4 0 0 0 −8"
+}
+
+test "the keys don't change a plan while its question is open" {
+  tab = open_with(sample([1], plan: [1]))
+  tab.click("Cut the plan")
+  expect tab.is_visible("Take 1 cut from Wren?")
+  for key in ["p", "p", "r", "c"] { tab.press(key) }
+  tab.click("Take the metal")
+  expect readings(tab) == "+52 +11 +47 +56 +51" and pencilled(tab) == no_plan
 }

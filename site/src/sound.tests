@@ -1,6 +1,6 @@
 import test_tabs { wait }
 import ./samples { good_plan, sample, trial_cuts }
-import ./visits { SilentSpeaker, choose_bell, cut_rings, open_with }
+import ./visits { SilentSpeaker, choose_bell, cut_plan, cut_rings, open_with }
 
 with test_tabs, Speaker = SilentSpeaker {}
 
@@ -42,6 +42,23 @@ test "a plan sounds as a strike does after its cuts" {
   heard = last_pitches()
   cut_rings(tab, [4, 1, 4, 4])
   expect last_pitches() == heard
+}
+
+test "cutting a plan scrapes once, and strikes the chord that it sounded once" {
+  tab = open_with(sample([1, 4], plan: [1, 4, 4, 4]))
+  tab.click("Hear the plan")
+  heard = last_pitches()
+  cut_plan(tab)
+  expect Speaker.scrape.calls.size == 1 and Speaker.play.calls.size == 2
+  expect last_pitches() == heard
+}
+
+test "leaving a bell as its plan is cut doesn't strike the next one" {
+  tab = open_with(sample([1], plan: [1]))
+  for label in ["Cut the plan", "Take the metal"] { tab.click(label) }
+  choose_bell(tab, "Heron")
+  wait(1s)
+  expect Speaker.play.calls.is_empty()
 }
 
 test "a tone can be heard alone, against its true pitch" {

@@ -44,6 +44,11 @@ pub fn pencil_rings(tab: BrowserTab, numbers: [Int]) {
   for number in numbers { tab.click("Pencil a cut from ring {number}") }
 }
 
+pub fn cut_plan(tab: BrowserTab) {
+  for label in ["Cut the plan", "Take the metal"] { tab.click(label) }
+  wait(1s)
+}
+
 // Each ring's pencilled cuts, from the crown down.
 pub fn pencilled(tab: BrowserTab) -> Text { tab.texts(css(".pencilled")).join(" ") }
 

@@ -1,8 +1,12 @@
 // A window may be behind the save: it has a question open, or hasn't yet heard of another's move.
-import test_tabs { css, open_tab }
-import ./samples { sample, trial_cuts, true_cuts }
+import test_tabs { css, open_tab, wait }
+import ./samples { good_plan, sample, trial_cuts, true_cuts }
 import ./speaker { Speaker }
-import ./visits { SilentSpeaker, choose_bell, name_rings, open_with, readings, save_of }
+import ./tones { Tone }
+import ./visits {
+  SilentSpeaker, choose_bell, cut_plan, name_rings, open_with, pencil_rings, pencilled, planned,
+  readings, save_of,
+}
 
 with test_tabs, Speaker = SilentSpeaker {}
 
@@ -42,14 +46,18 @@ test "a cut that's shown as safe doesn't go flat on top of one that the window m
 }
 
 test "the page says why a move wasn't made, and takes it when it's made again" {
-  clicks = each<List<Text>>(
-    ["Cut ring 1"],
-    ["Ring 4 lowers the hum by 20"],
-    ["Hang the bell", "Hang it anyway"],
-    ["Recast", "Melt it down"],
+  (clicks, plan) = each<(List<Text>, List<Int>)>(
+    (["Cut ring 1"], []),
+    (["Ring 4 lowers the hum by 20"], []),
+    (["Hang the bell", "Hang it anyway"], []),
+    (["Recast", "Melt it down"], []),
+    (["Pencil a cut from ring 4"], []),
+    (["Rub out a cut from ring 4"], [4]),
+    (["Rub out the plan"], [4]),
+    (["Cut the plan", "Take the metal"], [4]),
   )
-  tab = open_with(sample([4]))
-  missed = save_of(sample([4, 4]))
+  tab = open_with(sample([4], plan: plan))
+  missed = save_of(sample([4, 4], plan: plan))
   tab.store(:local, "bells", missed, is_heard: false)
   for label in clicks { tab.click(label) }
   expect tab.stored(:local, "bells") == missed and readings(tab) == "+12 +35 +47 +62 +51"
@@ -82,4 +90,56 @@ test "a yes shows the verdict on its own bell, though another window has chosen 
   tab.click("Hang it anyway")
   expect tab.texts(css(".result h2")) == ["Robin rings sour"]
   expect Speaker.play.calls.map(call => call.args.waves[3].hertz) == [440.0]
+}
+
+test "a yes takes nothing from a plan that another window has added to" {
+  tab = open_with(sample(trial_cuts, plan: good_plan))
+  other = open_tab("/")
+  tab.click("Cut the plan")
+  pencil_rings(other, [2])
+  tab.click("Take the metal")
+  wait(1s)
+  expect tab.is_visible("Nothing was done, since another window had changed this bell.")
+  expect Speaker.scrape.calls.is_empty() and Speaker.play.calls.is_empty()
+  for open in [tab, other] {
+    expect readings(open) == "+26 +20 +30 +39 +24" and planned(open) == "−2 0 0 0 −4"
+  }
+}
+
+test "a yes isn't for another plan of the same size" {
+  tab = open_with(sample(trial_cuts, plan: [1]))
+  tab.store(:local, "bells", save_of(sample(trial_cuts, plan: [4])), is_heard: false)
+  cut_plan(tab)
+  expect readings(tab) == "+26 +20 +30 +39 +24" and pencilled(tab) == "0 0 0 1 0 0 0 0"
+}
+
+test "two windows that both say yes take the plan once" {
+  tabs = [open_with(sample(trial_cuts, plan: good_plan)), open_tab("/")]
+  for label in ["Cut the plan", "Take the metal"] {
+    for tab in tabs { tab.click(label) }
+  }
+
+  for tab in tabs { expect readings(tab) == "0 0 0 0 0" }
+  expect tabs.map(tab => tab.count(css(".overtaken"))) == [0, 1]
+}
+
+test "a yes cuts its own bell's plan, though another window has chosen a different bell" {
+  tab = open_with(sample(trial_cuts, mold: :robin, plan: good_plan))
+  other = open_tab("/")
+  tab.click("Cut the plan")
+  choose_bell(other, "Wren")
+  tab.click("Take the metal")
+  wait(1s)
+  expect tab.texts(css("[aria-selected=true] .name")) == ["Robin"] and readings(tab) == "0 0 0 0 0"
+  expect Speaker.play.calls.map(call => call.args.waves[3].hertz) == [440.0]
+}
+
+test "a finished bell isn't hung unasked over a plan that the window missed" {
+  var bell = sample(true_cuts)
+  for tone in Tone.all { _ = bell.name(tone, 0) }
+  tab = open_with(bell)
+  _ = bell.pencil(1)
+  tab.store(:local, "bells", save_of(bell), is_heard: false)
+  tab.click("Hang the bell")
+  expect tab.count(css(".stars")) == 0 and pencilled(tab) == "0 1 0 0 0 0 0 0"
 }
