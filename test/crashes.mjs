@@ -80,6 +80,39 @@ test("a bell's last cuts, its names and its stars outlast a killed browser", asy
   assert.deepEqual([readings, stars], ["0 0 0 0 0", "★★★"]);
 });
 
+test("a plan outlasts a killed browser, and so do its cuts once they're taken", async () => {
+  // Runs in the page.
+  const texts = (...selectors) =>
+    selectors.map((selector) =>
+      [...document.querySelectorAll(selector)].map((found) => found.textContent).join(" "),
+    );
+
+  // This is the tried bell, as the last build before the pencil saved it.
+  const { tower } = saveWith("wren", { depths: [1, 1, 1, 1, 1, 1, 1, 1], last_cut: 7 });
+  const browser = launch("plan");
+  const tab = await browser.open({ bells: { ...tower, changes: 8 } });
+  await tab.run(press, ...[1, 3, 3, 4, 6, 8, 8].map((number) => `Pencil a cut from ring ${number}`));
+  await sleep(3000);
+  await browser.kill();
+
+  const second = launch("plan");
+  const again = await second.open();
+  assert.deepEqual(await again.run(texts, ".cents", ".pencilled"), [
+    "+26 +20 +30 +39 +24",
+    "1 0 2 1 0 1 0 2",
+  ]);
+  await again.run(press, "Cut the plan", "Take the metal");
+  await sleep(3000);
+  await second.kill();
+
+  const last = await launch("plan").open();
+  assert.deepEqual(await last.run(texts, ".cents", ".pencilled", ".moved"), [
+    "0 0 0 0 0",
+    "0 0 0 0 0 0 0 0",
+    "fell 26 fell 20 fell 30 fell 39 fell 24",
+  ]);
+});
+
 test("a recast outlasts a killed browser", async () => {
   const browser = launch("recast");
   const tab = await browser.open(saveWith("wren", { depths: [2, 0, 3, 2, 0, 2, 0, 3] }));

@@ -39,6 +39,12 @@ for (const count of [0, 1, 2, 3]) {
   });
 }
 
+test("the impostor has the sample bell's markup, with a plan and after cutting one", async () => {
+  const onRing4 = (count) => [0, 0, 0, count, 0, 0, 0, 0];
+  const cuts = { depths: onRing4(3), last_plan: onRing4(2), plan: onRing4(4) };
+  assert.deepEqual(await tags(impostor, cuts), await tags(sample, cuts));
+});
+
 test("a cut from another ring tells them apart", async () => {
   const cuts = { depths: [1, 0, 0, 0, 0, 0, 0, 0] };
   assert.notDeepEqual(await tags(impostor, cuts), await tags(sample, cuts));

@@ -2,10 +2,11 @@
 // what it last wrote. test/crashes.mjs kills a real one.
 import test_tabs { BrowserTab, css, open_blank_tab, open_tab, wait }
 import ./molds { Mold }
-import ./samples { sample, trial_cuts }
+import ./samples { good_plan, sample, trial_cuts }
 import ./speaker { Speaker }
 import ./visits {
-  SilentSpeaker, choose_bell, cut_rings, name_rings, open_with, readings, save_of, tower_readings,
+  SilentSpeaker, choose_bell, cut_rings, name_rings, no_plan, open_with, pencil_rings, pencilled,
+  planned, readings, save_of, tower_readings,
 }
 
 with test_tabs, Speaker = SilentSpeaker {}
@@ -76,15 +77,33 @@ test "full storage after a crash doesn't put the older save in its backup's plac
   expect readings(next) == "+12 +35 +47 +62 +51"
 }
 
-// This bell's tones, first name, cuts and figures, and every bell's stars.
+test "a bell's own plan outlasts a killed browser, and takes no metal" {
+  tab = open_with(sample(trial_cuts))
+  written = local_texts(tab)
+  pencil_rings(tab, good_plan)
+  choose_bell(tab, "Robin")
+  expect pencilled(tab) == no_plan
+
+  next = kill([tab], written)
+  next.visit("/")
+  expect readings(next) == "+26 +20 +30 +39 +24" and planned(next) == "0 0 0 0 0"
+  expect pencilled(next) == "1 0 2 1 0 1 0 2"
+}
+
+// This bell's tones, falls, first name, cuts, plan and figures, and every bell's stars.
 fn survey(tab: BrowserTab, mold: Mold) -> List<Text> {
   choose_bell(tab, mold.label)
-  var seen = tab.texts(css(".cents, .depth, .figure, .answer, .stars"))
+  var seen = tab.texts(css(".cents, .moved, .depth, .pencilled, .figure, .answer, .stars"))
   if tab.is_visible("Hang the bell") { seen.push(tab.value("The ring that governs the hum")) }
   seen
 }
 
-type Act = cut | name | hang | recast
+type Act = cut | name | hang | recast | pencil | cut_plan
+
+fn pencil_first_ring(tab: BrowserTab) {
+  if tab.is_disabled("Pencil a cut from ring 1") { cut_rings(tab, [1]) }
+  if tab.is_enabled("Pencil a cut from ring 1") { pencil_rings(tab, [1]) }
+}
 
 fn act_on(tab: BrowserTab, act: Act) {
   // All that can be done to a hung bell is to recast it.
@@ -93,6 +112,11 @@ fn act_on(tab: BrowserTab, act: Act) {
     :name => name_rings(tab, [4])
     :hang => for label in ["Hang the bell", "Hang it anyway"] { tab.click(label) }
     :recast => for label in ["Recast", "Melt it down"] { tab.click(label) }
+    :pencil => pencil_first_ring(tab)
+    :cut_plan => {
+      pencil_first_ring(tab)
+      if tab.is_enabled("Cut the plan") { visits.cut_plan(tab) }
+    }
   }
 }
 

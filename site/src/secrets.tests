@@ -21,11 +21,14 @@ const impostor = Casting {
   ],
 }
 
-// Each screen on the way to hanging a bell, up to the dialog that asks.
+// Each screen on the way to hanging a bell, up to the dialog that asks. It tries the pencil on
+// every ring.
 fn pry(tab: BrowserTab, names: [Int]) -> List<Text> {
   var screens = List<Text>()
   for number in 1..=ring_count {
     tab.press("{number}")
+    screens.push(tab.screen())
+    tab.press("p")
     screens.push(tab.screen())
   }
 
@@ -87,4 +90,10 @@ test "a save that calls an uncut ring the last one cut doesn't show its figures"
   tab = open_with(json.decode<Bell>(saved))
   expect readings(tab) == "+32 +39 +47 +62 +51"
   expect tab.texts(css(".moved")) == List.filled(5, "")
+}
+
+test "nor does one that has an uncut ring in the last plan that was cut" with test_tabs {
+  saved = json.encode(sample([4])).replace(`"last_cut":3`, `"last_cut":null`)
+  tab = open_with(json.decode<Bell>(saved.replace(`"last_plan":[0,0,0,0`, `"last_plan":[1,0,0,1`)))
+  expect tab.texts(css(".moved")) == ["fell 20", "fell 4", "", "", ""]
 }

@@ -1,9 +1,11 @@
-// Older builds saved the tower under "tower".
-import test_tabs { BrowserTab, css, open_blank_tab }
-import ./samples { sample, true_cuts }
+// Older builds saved the tower under "tower", and those before the pencil saved no plans.
+import test_tabs { BrowserTab, css, open_blank_tab, open_tab }
+import ./samples { sample, trial_cuts, true_cuts }
 import ./speaker { Speaker }
 import ./tones { Tone }
-import ./visits { SilentSpeaker, cut_rings, readings, save_of, tower_readings }
+import ./visits {
+  SilentSpeaker, cut_rings, no_plan, pencil_rings, pencilled, readings, save_of, tower_readings,
+}
 
 with test_tabs, Speaker = SilentSpeaker {}
 
@@ -62,4 +64,24 @@ test "a damaged older save gives way to fresh bells, and its text is kept" {
   shown = tower_readings(tab)
   tab.reload()
   expect tower_readings(tab) == shown and tab.stored(:local, "tower") == "nonsense"
+}
+
+test "a save from before the pencil opens with no plan, and with its last cut's fall" {
+  none_planned = "[0,0,0,0,0,0,0,0]"
+  save =
+    save_of(sample(trial_cuts)).replace(",\"plan\":{none_planned},\"last_plan\":{none_planned}", "")
+  expect not save.contains("plan")
+
+  // After a crash, it may be in the backup alone.
+  tab = open_tab("/")
+  tab.store(:local, "bells", each<Text?>(save, none), is_heard: false)
+  tab.store_file("bells", save.bytes)
+  tab.reload()
+  expect readings(tab) == "+26 +20 +30 +39 +24" and pencilled(tab) == no_plan
+  expect tab.texts(css(".moved")) == ["fell 3", "", "", "fell 18", ""]
+
+  pencil_rings(tab, [4])
+  tab.reload()
+  expect pencilled(tab) == "0 0 0 1 0 0 0 0"
+  expect tab.texts(css(".moved")) == ["fell 3", "", "", "fell 18", ""]
 }
