@@ -53,5 +53,5 @@ hgroup p { margin: 0; color: var(--ash) }
   .bench > :global(.plan) { margin-top: 0 }
 
   /* This keeps the focus clear of the console, which sticks to the bottom of the window. */
-  .bench :global(:is(.desk, .picture, .plan) *) { scroll-margin-bottom: 15rem }
+  .bench :global(:is(.desk, .picture, .plan) *) { scroll-margin-bottom: 19rem }
 }

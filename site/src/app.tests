@@ -90,6 +90,19 @@ test "every control on the bench is in sight when Tab reaches it" {
   }
 }
 
+test "the plan's buttons are in sight when Tab reaches them, above the tallest console" {
+  tab = open_with(sample([1, 1, 3, 3, 3, 4, 4, 6, 6, 8, 8, 8], plan: [1]))
+  (width, height) = each((320, 568), (800, 600))
+  tab.resize(width, height)
+  tab.focus("Hang the bell")
+  for label in ["Hear the plan", "Cut the plan", "Rub out the plan"] {
+    tab.press("tab")
+    focused = tab.bounding_box(label)
+    expect tab.is_focused(label) and 0.0 < focused.y < F64(height)
+    expect not focused.overlaps(tab.bounding_box(css(".console")))
+  }
+}
+
 test "the game goes on when the browser won't save it" {
   tab = open_with(sample([]))
   tab.set_storage_full(true)

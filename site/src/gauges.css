@@ -43,8 +43,8 @@
 .cents { font-size: 1.3rem }
 .tuning, .moved { min-height: 0.95rem; color: var(--ash); font-size: 0.78rem }
 .moved { color: var(--tone) }
-.is-sweet :is(.cents, .tuning) { color: var(--sweet) }
-.is-flat :is(.cents, .tuning) { color: var(--flat) }
+.is-sweet :is(.cents, .tuning, .reading) { color: var(--sweet) }
+.is-flat :is(.cents, .tuning, .reading) { color: var(--flat) }
 
 .track {
   position: relative;
@@ -102,11 +102,32 @@
 
 .too-far { color: var(--flat); font-weight: 700 }
 
+.readout {
+  display: none;
+  grid-template-columns: repeat(5, minmax(0, 1fr));
+  gap: 0;
+  width: min(24rem, 100%);
+  margin: 0 auto 0.35rem;
+  font-variant-numeric: tabular-nums;
+  line-height: 1.15;
+  text-align: center;
+}
+
+.readout dt { color: var(--tone); font-size: 0.72rem }
+.readout dd { margin: 0 }
+.reading { font-size: 1.1rem; font-weight: 700 }
+.readout .planned { font-size: 0.95rem }
+
 @media (max-width: 76rem) {
   .tone :global(svg) { display: none }
 }
 
 @media (max-width: 56rem) {
+  .readout { display: grid }
   .tone, .planned { font-size: 0.8rem }
   .track { width: 1rem; height: 6.5rem }
+}
+
+@media (max-width: 23rem) {
+  .gauge .planned::before { display: none }
 }

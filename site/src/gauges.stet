@@ -24,6 +24,19 @@ pub view Gauges(bell: Bell) {
   </div>
 }
 
+// The gauges' figures again, for a narrow window, where the gauges are far from the Cut button.
+pub view Readout(bell: Bell) {
+  <dl class="readout">
+    for tone in Tone.all {
+      <div class="tone-{tone.name} is-{bell.tuning(tone).name}">
+        <dt>{tone.label}</dt>
+        <dd class="reading">{signed(bell.cents(tone))}</dd>
+        if bell.has_plan() { <dd><PlannedFigure bell={bell} tone={tone}/></dd> }
+      </div>
+    }
+  </dl>
+}
+
 view Gauge(bell: Bell, tone: Tone) {
   moved = bell.last_move(tone)
 

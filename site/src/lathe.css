@@ -21,6 +21,11 @@
   .controls .main { padding-inline: 1rem }
 }
 
+/* Without their icons, the buttons fit on one line. */
+@media (max-width: 23rem) {
+  .controls :global(svg) { display: none }
+}
+
 /* On a phone, the controls stay on the screen while the notebook is scrolled into view. */
 @media (max-width: 56rem) and (min-height: 32rem) {
   section { display: contents }

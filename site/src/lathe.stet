@@ -3,6 +3,7 @@ import icons { Icon }
 import ./bell { Bell }
 import ./casting { Ring }
 import ./foundry
+import ./gauges { Readout }
 import ./picture { Picture }
 import ./result { Finale, Result }
 import ./stage { tones_at_risk }
@@ -13,7 +14,10 @@ pub view Lathe(bell: Bell) {
   <section aria-label="The lathe">
     <Picture bell={bell}/>
     <div id="console" class="console" class.at-work={not bell.is_hung} tabindex="-1">
-      <Controls bell={bell}/>
+      <div>
+        if not bell.is_hung { <Readout bell={bell}/> }
+        <Controls bell={bell}/>
+      </div>
       <Remarks bell={bell}/>
     </div>
   </section>

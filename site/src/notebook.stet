@@ -23,7 +23,8 @@ pub view Notebook(bell: Bell) {
       <h2>"Notebook"</h2>
       <p>"What one cut does. Circle the ring that moves each tone most."</p>
     </hgroup>
-    <data_table.Table table={@table} label="Notebook" cards={false} class="pages">
+    // The table never scrolls, and may be taller than a phone has room for, so Tab skips its box.
+    <data_table.Table table={@table} label="Notebook" cards={false} class="pages" tabindex="-1">
       view cell(line, field) {
         if Tone.from_name(field) is some(tone) {
           <Figure bell={bell} ring={line.ring} tone={tone}/>

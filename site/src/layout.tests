@@ -1,0 +1,72 @@
+// What can be seen without scrolling. These tests need layout, so they run in Chromium.
+import test_tabs { BoundingBox, BrowserTab, css, wait }
+import ./samples { nearly_there, sample, trial_cuts }
+import ./speaker { Speaker }
+import ./visits { SilentSpeaker, open_with, pencil_rings, save_of }
+
+with test_tabs, Speaker = SilentSpeaker {}
+
+fn is_inside(box: BoundingBox, width: F64, height: F64) -> Bool {
+  0.0 <= box.x < box.x + box.width <= width and 0.0 <= box.y < box.y + box.height <= height
+}
+
+// The figures of this kind in a phone's console, which is drawn over the rest of the page.
+fn in_sight(tab: BrowserTab, kind: Str) -> Text {
+  figures = css(".console .{kind}")
+  expect tab.bounding_boxes(figures).all(box => is_inside(box, 390.0, 800.0))
+  tab.texts(figures).join(" ")
+}
+
+test "on a phone, the readings are in sight with Cut, and the plan's figures with the pencil" {
+  tab = open_with(sample(trial_cuts))
+  tab.resize(390, 800)
+  tab.press("4")
+  tab.press("c")
+  wait(1s)
+  expect is_inside(tab.bounding_box(css("h1")), 390.0, 800.0)
+  expect is_inside(tab.bounding_box("Cut ring 4"), 390.0, 800.0)
+  expect in_sight(tab, "reading") == "+6 +16 +30 +39 +24" and tab.count(css(".planned")) == 0
+
+  pencil_rings(tab, [8])
+  expect tab.bounding_box(css("h1")).y < 0.0
+  for scroll in [0.0, 2000.0, -2000.0] {
+    tab.scroll_by(css(".console"), 0.0, scroll)
+    expect in_sight(tab, "reading") == "+6 +16 +30 +39 +24"
+    expect in_sight(tab, "planned") == "+3 +16 +30 +21 +24"
+  }
+}
+
+test "a plan's longest figures overlap nothing on the gauges" {
+  tab = open_with(
+    sample(trial_cuts, plan: [1, 3, 4, 6, 8].flat_map(number => List.filled(7, number)))
+  )
+  (width, height) = each((320, 568), (390, 800), (900, 800), (1280, 800))
+  tab.resize(width, height)
+  expect not tab.overflows_horizontally(css("html"))
+
+  boxes = tab.bounding_boxes(css(".gauge :is(.planned, .cents, .moved, .forecast small)"))
+  for i, box in boxes { expect not boxes[..i].any(other => other.overlaps(box)) }
+}
+
+test "the first pencilled cut doesn't move the notebook" {
+  tab = open_with(sample(trial_cuts))
+  tab.resize(each(390, 1280), 800)
+  before = tab.bounding_box(css(".notebook"))
+  tab.press("p")
+  expect tab.count(css(".plan-mark")) == 5 and tab.bounding_box(css(".notebook")) == before
+}
+
+test "the bench fits 1280 by 800 with the most that it can have to say" {
+  cuts = nearly_there + [2, 7, 7]
+  tab = open_with(sample(cuts))
+  tab.resize(1280, 800)
+  plan = [1, 3, 4, 6, 8]
+  tab.store(:local, "bells", save_of(sample(cuts, plan: plan)), is_heard: false)
+  tab.press("p")
+  tab.click("Ask the founder")
+  expect tab.has_text(css(".remarks"), "Careful!") and tab.count(css(".overtaken")) == 1
+  expect tab.is_visible(
+    "This plan would leave the hum, prime, tierce, quint and nominal flat for good."
+  )
+  expect is_inside(tab.bounding_box(css("main")), 1280.0, 800.0)
+}
