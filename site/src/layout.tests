@@ -70,3 +70,12 @@ test "the bench fits 1280 by 800 with the most that it can have to say" {
   )
   expect is_inside(tab.bounding_box(css("main")), 1280.0, 800.0)
 }
+
+test "a hung bell's count of spare metal fits its row" {
+  var bell = sample(nearly_there)
+  _ = bell.hang()
+  tab = open_with(bell)
+  tab.resize(each(800, 900, 1280), 800)
+  margin = tab.bounding_box(css("th", text: "Ring"))
+  expect tab.bounding_boxes(css(".spare")).all(box => box.x + box.width <= margin.x + margin.width)
+}

@@ -47,9 +47,8 @@ hgroup p { margin: 0; color: var(--ash); font-size: 0.78rem }
   padding-left: 0.3rem;
   color: var(--ash);
   font-size: 0.8rem;
+  white-space: nowrap;
 }
-
-.spare::before { content: "· " }
 
 .ring b {
   flex: none;

@@ -57,8 +57,12 @@ view RingButton(bell: Bell, ring: Ring) {
   >
     <b>"{ring + 1}"</b>
     " "
-    <span class="depth">{Int(bell.depths[ring]).with_noun("cut", "cuts")}</span>
-    if bell.spare(ring) is some(spare) { <span class="spare wide-only">"{spare} spare"</span> }
+    <span>
+      <span class="depth">{Int(bell.depths[ring]).with_noun("cut", "cuts")}</span>
+      if bell.spare(ring) is some(spare) {
+        <span class="spare wide-only">" · cast with {spare} spare"</span>
+      }
+    </span>
   </button>
 }
 

@@ -31,7 +31,11 @@ test "a sweet bell with two names swapped wins one star, and shows the answers" 
     == ["★ A sweet chord", "☆ 3 of 5 rings rightly named", "☆ Every tone at 0"]
   expect tab.texts(css(".answer")) == ["4, not 1", "1, not 4", "3 ✓", "8 ✓", "6 ✓"]
   expect tab.texts(css(".governor")) == ["−16", "−14", "−20", "−22", "−18"]
-  expect tab.texts(css(".spare"))[..3] == ["2 spare", "1 spare", "3 spare"]
+  expect tab.texts(css(".ring"))[..3] == [
+    "1 2 cuts · cast with 2 spare",
+    "2 2 cuts · cast with 1 spare",
+    "3 3 cuts · cast with 3 spare",
+  ]
   expect tab.is_disabled("Ring 4 lowers the hum by 20")
 }
 
@@ -61,6 +65,7 @@ test "a finished bell with a plan is hung only after a yes, and without the plan
   tab.click("Hang the bell")
   tab.click("Hang it anyway")
   expect readings(tab) == "0 +3 +1 0 0" and tab.texts(css(".stars")) == ["★★☆"]
+  expect tab.texts(css(".ring"))[4] == "5 0 cuts · cast with 1 spare"
 
   saved = tab.stored(:local, "bells")
   tab.press("p")
