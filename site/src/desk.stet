@@ -17,7 +17,11 @@ pub view Desk(bell: Bell) {
         <button class="ghost" on.click={foundry.ask_founder()}>
           <Icon class="wide-only" name={icons.message_circle}/>"Ask the founder"
         </button>
-        <button class="end" class.primary={bell.is_finished()} on.click={foundry.hang()}>
+        <button
+          class="end"
+          class.primary={bell.is_finished() and not foundry.is_cut_advised}
+          on.click={foundry.hang()}
+        >
           <Icon class="wide-only" name={icons.bell}/>
           "Hang the bell"
         </button>

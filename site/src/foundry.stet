@@ -55,6 +55,8 @@ pub live advice: Advice? = if @consultation is some((heard, said))
   none
 }
 
+pub live is_cut_advised = @advice is some(said) and said.ring() is not none
+
 // A bell as another window left it, if that stopped the last move in this one.
 var overtaken: Bell? = none
 

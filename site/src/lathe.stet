@@ -57,7 +57,7 @@ view CutButton(bell: Bell, ring: Ring) {
 
   <button
     class="main"
-    class.primary={not is_risky and not bell.is_sweet()}
+    class.primary={not is_risky and (foundry.is_cut_advised or not bell.is_sweet())}
     class.risky={is_risky}
     disabled={not bell.can_cut(ring)}
     on.click={foundry.cut(ring)}

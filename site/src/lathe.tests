@@ -2,7 +2,7 @@ import test_tabs { BrowserTab, css, wait }
 import ./molds { Mold }
 import ./samples { nearly_there, sample, trial_cuts, true_cuts }
 import ./speaker { Speaker }
-import ./visits { SilentSpeaker, cut_rings, name_rings, open_with, readings }
+import ./visits { SilentSpeaker, cut_rings, name_rings, open_with, pencil_rings, planned, readings }
 
 with test_tabs, Speaker = SilentSpeaker {}
 
@@ -155,6 +155,20 @@ test "the founder chooses an untried ring for the last cut, and its figures stay
   )
   expect tab.texts(css(".controls .main")) == ["Cut ring 5"] and tab.count(css(".risky")) == 0
   expect tab.texts(css(".figure"))[20..25].join(" ") == "? ? ? ? ?"
+}
+
+test "Cut is highlighted in place of Hang for as long as the founder says to cut" {
+  tab = open_with(sample(nearly_there + [2, 7]))
+  name_rings(tab, [4, 1, 3, 8, 6])
+  expect tab.texts(css(".primary")) == ["Hang the bell"]
+  tab.click("Ask the founder")
+  expect tab.texts(css(".primary")) == ["Cut ring 5"]
+  pencil_rings(tab, [2])
+  expect planned(tab) == "−2 +3 +1 0 −4" and tab.texts(css(".primary")) == ["Cut ring 5"]
+  tab.click("Cut ring 5")
+  expect tab.texts(css(".primary")) == ["Hang the bell"]
+  tab.click("Ask the founder")
+  expect says(tab, "That's dead true.") and tab.texts(css(".primary")) == ["Hang the bell"]
 }
 
 test "the founder says when a sweet bell can't be made true, and a warning follows her words" {
