@@ -40,6 +40,12 @@ view Rules() {
       "so you can plan ahead."
     </li>
     <li>
+      <b>"Plan in pencil. "</b>
+      "Once a ring has been tried, you can pencil in more cuts on its row of the notebook, and rub them "
+      "out again. The gauges show where the whole plan would leave each tone, and you can hear it. No "
+      "metal goes until you cut the plan, which takes all of its cuts at once."
+    </li>
+    <li>
       <b>"Hang the bell. "</b>
       "There's a star for a sweet chord, one for five right names, and one for every tone at exactly 0."
     </li>

@@ -1,4 +1,4 @@
-import test_tabs { wait }
+import test_tabs { css, wait }
 import ./samples { sample, trial_cuts }
 import ./speaker { Speaker }
 import ./visits { SilentSpeaker, no_plan, open_with, pencilled, readings }
@@ -29,6 +29,14 @@ test "the keys still work once the button that had the focus is disabled" {
   expect pencilled(tab) == no_plan
   tab.press("p")
   expect pencilled(tab) == "1 0 0 0 0 0 0 0"
+}
+
+test "the rules explain the pencil and its keys" {
+  tab = open_with(sample([]))
+  tab.click("How to play")
+  for words in ["Plan in pencil.", "Pencil a cut", "Rub one out"] {
+    expect tab.has_text(css("dialog"), words)
+  }
 }
 
 test "holding the key takes one cut" {
