@@ -141,12 +141,23 @@ pub fn Bell.measured(self, ring: Ring, tone: Tone) -> Int? {
 
 // How far these cuts lower a tone, going by the notebook. An uncut ring has no figure to add.
 fn Bell.measured_fall(self, cuts: Cuts, tone: Tone) -> Int {
+  claim result >= 0
+
   var cents = 0
   for ring in 0..ring_count {
     if @measured(ring, tone) is some(drop) { cents += cuts[ring] * drop }
   }
 
   cents
+}
+
+// If the cuts are all from tried rings, the notebook tells just where they'd leave a tone.
+proof fn the_fall_adds_up(bell: Bell, cuts: Cuts, depths: Cuts, tone: Tone) {
+  require every ring in 0..ring_count {
+    depths[ring] == bell.depths[ring] + cuts[ring] and (cuts[ring] == 0 or bell.depths[ring] > 0)
+  }
+
+  claim bell.cents_at(depths, tone) == bell.cents(tone) - bell.measured_fall(cuts, tone)
 }
 
 // How far the latest cut, or the whole of the latest plan, lowered this tone.
@@ -231,8 +242,13 @@ pub fn Bell.planned_tuning(self, tone: Tone) -> Tuning {
 pub fn Bell.cut_plan(edit self) -> Bool {
   claim result == old @has_plan()
   claim result or identical(self, old self)
+  claim if result { @last_cut is none and @last_plan == old @plan }
   claim every ring in 0..ring_count {
     @depths[ring] == old @depths[ring] + old @plan[ring] and @plan[ring] == 0
+  }
+
+  claim every tone: Tone { @cents(tone) == old @planned_cents(tone) <= old @cents(tone) } by {
+    the_fall_adds_up(old self, old @plan, @depths, tone)
   }
 
   claim identical(self, Bell {

@@ -2,6 +2,7 @@
 import ./bell { Bell }
 import ./casting { Casting, Depth, Ring, max_depth, ring_count }
 import ./molds { Mold }
+import ./score
 import ./tones { Tone }
 import ./verdict { is_rightly_named, judge }
 
@@ -108,6 +109,28 @@ pub proof fn the_gauges_are_right(bell: Bell, ring: Ring, tone: Tone) {
   spec after = after_cut(bell, ring)
   claim after.last_move(tone) == bell.cents(tone) - after.cents(tone)
   claim if bell.depths[ring] > 0 { bell.forecast(ring, tone) == some(after.cents(tone)) }
+}
+
+pub fn after_plan(take bell: Bell) -> Bell {
+  _ = bell.cut_plan()
+  bell
+}
+
+// Cutting a plan leaves just the tones that it showed and sounded, and the gauges give the whole
+// fall.
+pub proof fn a_plan_keeps_its_word(bell: Bell, tone: Tone) {
+  spec after = after_plan(bell)
+  claim after.cents(tone) == bell.planned_cents(tone)
+  claim identical(score.struck(after), score.planned(bell))
+  claim if bell.has_plan() {
+    after.last_move(tone) == bell.cents(tone) - after.cents(tone)
+  }
+}
+
+// It makes no difference whether cuts were taken as a plan, or one at a time in any order.
+pub proof fn a_plan_is_its_cuts(bell: Bell, cuts: [Ring], tone: Tone) {
+  require every ring in 0..ring_count { cuts.count_of(ring) == bell.depths[ring] + bell.plan[ring] }
+  claim after_plan(bell).cents(tone) == after_cuts(bell.mold, bell.cast_as(), cuts).cents(tone)
 }
 
 // A player who circles the largest figure in a full column is never marked wrong.

@@ -2,20 +2,23 @@
 // The founder's advice is the exception, since it's a hint. Nothing here runs in the page.
 import ./bell { Bell }
 import ./casting { Ring, ring_count }
+import ./outcome { outcome }
 import ./score
 import ./stage { stage, tones_at_risk }
 import ./tones { Tone }
 import ./verdict { judge }
-import ./wording { remarks }
+import ./wording { plan_result, remarks }
 
 // Two bells that have had the same moves, sound the same, and answered each cut alike. They may
-// differ in their uncut rings, in their spare metal, and in which ring governs each tone.
+// differ in their uncut rings, in their spare metal, in which ring governs each tone, and in what's
+// pencilled.
 pub spec fn look_alike(one: Bell, other: Bell) -> Bool {
   not one.is_hung
     and not other.is_hung
     and one.mold == other.mold
     and one.depths == other.depths
     and one.last_cut == other.last_cut
+    and one.last_plan == other.last_plan
     and one.guesses == other.guesses
     and (every tone: Tone { one.cents(tone) == other.cents(tone) })
     and (every ring in 0..ring_count {
@@ -64,4 +67,21 @@ pub proof fn no_sound_tells_them_apart(one: Bell, other: Bell, tone: Tone) {
   require look_alike(one, other)
   claim identical(score.struck(one), score.struck(other))
   claim identical(score.alone(one, tone), score.alone(other, tone))
+}
+
+// So the figures, the guidance and the sounds above all go by the real metal.
+pub proof fn a_plan_leaves_a_bell_alike(one: Bell, other: Bell) {
+  require one.is_same_but_for_plan(other) and not one.is_hung
+  claim look_alike(one, other)
+}
+
+pub proof fn no_plan_tells_them_apart(one: Bell, other: Bell, ring: Ring, tone: Tone) {
+  require look_alike(one, other) and one.plan == other.plan
+  claim one.can_pencil(ring) == other.can_pencil(ring)
+  claim one.planned_cents(tone) == other.planned_cents(tone)
+  claim outcome(one) == outcome(other)
+  claim plan_result(one) == plan_result(other)
+  claim identical(score.planned(one), score.planned(other))
+
+  prove every any_tone: Tone { one.planned_cents(any_tone) == other.planned_cents(any_tone) }
 }

@@ -86,6 +86,11 @@ pub fn Tower.apply(edit self, seen: Bell, move: Move) -> Bool {
     }
   }
 
+  // The pencil changes nothing but the plan.
+  claim if move is :pencil(_) | :rub_out(_) | :rub_out_plan {
+    @bell(mold).is_same_but_for_plan(before)
+  }
+
   claim @bell(mold).is_hung == (before.is_hung or (result and move == :hang))
 
   claim every ring: Ring {
