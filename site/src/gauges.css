@@ -77,7 +77,7 @@
   font-size: 0.72rem;
 }
 
-/* The plan's sign is a pencil's point, beside the track and again beside its figure. */
+/* The plan's sign is a pencil's point, on the track and again beside its figure. */
 .plan-mark, .planned { color: var(--graphite) }
 .would-be-sweet { color: var(--sweet) }
 .would-be-flat { color: var(--flat) }
@@ -93,7 +93,7 @@
 
 .legend .whole-plan::before { margin-inline: 0.25rem 0.6rem; color: var(--graphite) }
 .plan-mark { border-top: 1px solid }
-.plan-mark::before { position: absolute; top: -0.36rem; right: 100% }
+.plan-mark::before { position: absolute; top: -0.36rem; left: -0.2rem }
 .planned::before { margin-right: 0.2rem }
 .planned { font-size: 0.95rem; font-style: italic; white-space: nowrap }
 
@@ -122,10 +122,14 @@
   .tone :global(svg) { display: none }
 }
 
+@media (max-width: 68rem) {
+  .track { width: 1rem }
+}
+
 @media (max-width: 56rem) {
   .readout { display: grid }
   .tone, .planned { font-size: 0.8rem }
-  .track { width: 1rem; height: 6.5rem }
+  .track { height: 6.5rem }
 }
 
 @media (max-width: 23rem) {
