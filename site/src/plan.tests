@@ -113,3 +113,13 @@ test "the keys don't change a plan while its question is open" {
   tab.click("Take the metal")
   expect readings(tab) == "+52 +11 +47 +56 +51" and pencilled(tab) == no_plan
 }
+
+test "the largest plan takes every ring to its eighth cut" {
+  tab = open_with(sample(trial_cuts, plan: trial_cuts.flat_map(number => List.filled(7, number))))
+  expect planned(tab) == "−156 −141 −89 −122 −165"
+  tab.click("Cut the plan")
+  expect tab.is_visible("Take 56 cuts from Wren?")
+  tab.click("Take the metal")
+  expect readings(tab) == "−156 −141 −89 −122 −165"
+  expect tab.texts(css(".depth")) == List.filled(8, "8 cuts")
+}
