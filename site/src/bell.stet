@@ -11,6 +11,9 @@ pub type Cuts = [Depth; ring_count]
 
 const no_cuts: Cuts = [0; ring_count]
 
+// All that's in pencil, which is all that an Undo can change.
+pub data Marks { plan: Cuts, guesses: [Ring?; tone_count] }
+
 // `plan` has the cuts that are only pencilled in. If the latest cuts were a plan's, they're in
 // `last_plan`, and there's no `last_cut`.
 pub type Bell {
@@ -280,6 +283,34 @@ pub fn Bell.name(edit self, tone: Tone, ring: Ring?) -> Bool {
 
   if @is_hung { return false }
   @guesses[Int(tone)] = ring
+  true
+}
+
+pub fn Bell.marks(self) -> Marks { Marks { plan: @plan, guesses: @guesses } }
+
+// An earlier plan may no longer fit, if metal has gone since.
+pub fn Bell.can_restore(self, marks: Marks) -> Bool {
+  claim result
+    == (not @is_hung and every ring in 0..ring_count {
+      marks.plan[ring] == 0 or (@depths[ring] > 0 and @depths[ring] + marks.plan[ring] <= max_depth)
+    })
+
+  for ring, cuts in marks.plan {
+    if cuts > 0 and (@depths[ring] == 0 or @depths[ring] + cuts > max_depth) { return false }
+  }
+
+  not @is_hung
+}
+
+// Puts back an earlier plan and names. Returns false, and changes nothing, if they don't fit.
+pub fn Bell.restore(edit self, marks: Marks) -> Bool {
+  claim result == old @can_restore(marks)
+  claim @marks() == if result { marks } else { old @marks() }
+  claim identical(self, Bell { ..old self, plan: @plan, guesses: @guesses })
+
+  if not @can_restore(marks) { return false }
+  @plan = marks.plan
+  @guesses = marks.guesses
   true
 }
 

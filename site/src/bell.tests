@@ -55,6 +55,24 @@ test "a plan is cut all at once, and a later cut's fall is its own" {
   expect Tone.all.map(tone => bell.last_move(tone)) == [2, 0, 0, 0, 4]
 }
 
+test "an earlier plan and names are put back, and the metal isn't" {
+  var bell = sample(trial_cuts, plan: good_plan)
+  earlier = bell.marks()
+  expect bell.rub_out_plan() and bell.name(:hum, 3) and bell.cut(1)
+  expect bell.restore(earlier) and bell == sample(trial_cuts + [2], plan: good_plan)
+}
+
+test "a plan isn't put back past a ring's eighth cut, on an uncut ring or on a hung bell" {
+  earlier = sample([4], plan: [4; 6]).marks()
+  expect sample([4, 4]).can_restore(earlier)
+
+  var hung = sample([4])
+  _ = hung.hang()
+  refusing = each(sample([4, 4, 4]), sample([1]), hung)
+  var bell = copy refusing
+  expect not bell.restore(earlier) and bell == refusing
+}
+
 test "any plan shows and leaves the tones that its cuts would, one at a time" (
   mold: Mold,
   seed: u32,

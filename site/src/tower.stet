@@ -1,6 +1,6 @@
 // The five bells of the clock tower, which are all that the page saves of the game.
 import json { Json }
-import ./bell { Bell }
+import ./bell { Bell, Marks }
 import ./casting { Ring, max_depth, ring_count }
 import ./molds { Mold }
 import ./tones { Tone }
@@ -14,6 +14,7 @@ pub type Move =
   | rub_out(Ring)
   | rub_out_plan
   | cut_plan
+  | restore(Marks)
 
 // `changes` counts the moves and recasts, which tells the later of two saves.
 pub type Tower { pub readonly bells: List<Bell>, pub readonly changes: Size = 0 }
@@ -64,11 +65,13 @@ pub fn Tower.apply(edit self, seen: Bell, move: Move) -> Bool {
         before.depths[ring] > 0 and before.depths[ring] + before.plan[ring] < max_depth
       :rub_out(ring) => before.plan[ring] > 0
       :rub_out_plan | :cut_plan => before.has_plan()
+      :restore(marks) => before.can_restore(marks)
       :name(_, _) | :hang => true
     }
   }
 
-  // Only cutting takes metal, only naming changes a name, and only hanging hangs the bell.
+  // Only cutting takes metal, only naming or an Undo changes a name, and only hanging hangs the
+  // bell.
   claim every ring: Ring {
     @bell(mold).depths[ring]
       == before.depths[ring] + match move {
@@ -81,6 +84,8 @@ pub fn Tower.apply(edit self, seen: Bell, move: Move) -> Bool {
   claim every tone: Tone {
     if result and move is :name(named, ring) and named == tone {
       @bell(mold).guess(tone) == ring
+    } else if result and move is :restore(marks) {
+      @bell(mold).guess(tone) == marks.guesses[Int(tone)]
     } else {
       @bell(mold).guess(tone) == before.guess(tone)
     }
@@ -98,6 +103,7 @@ pub fn Tower.apply(edit self, seen: Bell, move: Move) -> Bool {
       :pencil(marked) if result and marked == ring => before.plan[ring] + 1
       :rub_out(marked) | :cut(marked) if result and marked == ring => max(0, before.plan[ring] - 1)
       :rub_out_plan | :cut_plan | :hang if result => 0
+      :restore(marks) if result => marks.plan[ring]
       else => before.plan[ring]
     }
   }
@@ -112,6 +118,7 @@ pub fn Tower.apply(edit self, seen: Bell, move: Move) -> Bool {
     :rub_out(ring) => bell.rub_out(ring)
     :rub_out_plan => bell.rub_out_plan()
     :cut_plan => bell.cut_plan()
+    :restore(marks) => bell.restore(marks)
   }
 
   if is_done { @changes += 1 }
