@@ -234,6 +234,12 @@ pub fn Bell.is_same_but_for_plan(self, other: Bell) -> Bool {
   Bell { ..self, plan: no_cuts } == Bell { ..other, plan: no_cuts }
 }
 
+pub fn Bell.is_cast_like(self, other: Bell) -> Bool {
+  claim result == (@cast_as() == other.cast_as())
+
+  @casting == other.casting
+}
+
 // Where the whole plan would leave a tone.
 pub fn Bell.planned_cents(self, tone: Tone) -> Int { @cents(tone) - @measured_fall(@plan, tone) }
 

@@ -24,4 +24,7 @@ footer {
 
 @media (max-width: 32rem) {
   .desk { --margin: 4.9rem }
+
+  /* This keeps the four buttons on one line. */
+  footer .ghost { padding-inline: 0.4rem }
 }

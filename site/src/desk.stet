@@ -1,4 +1,4 @@
-// The gauges and the notebook, and the buttons that end the work on a bell.
+// The gauges and the notebook, with Undo and the buttons that end the work on a bell.
 import icons { Icon }
 import ./bell { Bell }
 import ./foundry
@@ -10,6 +10,9 @@ pub view Desk(bell: Bell) {
     <Gauges bell={bell}/>
     <Notebook bell={bell}/>
     <footer>
+      <button class="ghost" disabled={not foundry.can_undo} on.click={foundry.undo()}>
+        <Icon class="wide-only" name={icons.undo_2}/>"Undo"
+      </button>
       <button class="ghost" on.click={foundry.recast()}>
         <Icon class="wide-only" name={icons.flame}/>"Recast"
       </button>

@@ -7,6 +7,7 @@ import ./bell { Bell }
 import ./casting { Ring }
 import ./chime
 import ./founder { Advice }
+import ./history { History }
 import ./molds { Mold }
 import ./score { Wave }
 import ./sound
@@ -61,6 +62,12 @@ pub live is_cut_advised = @advice is some(said) and said.ring() is not none
 var overtaken: Bell? = none
 
 pub live is_overtaken = @overtaken == @bell
+
+// These aren't saved, since they belong to this window.
+var histories = Map<Mold, History>()
+
+live earlier_marks = @histories.get(@bell.mold)?.latest(@tower)
+pub live can_undo = @earlier_marks is not none
 
 task read_backup {
   var refusals = 0
@@ -133,7 +140,8 @@ fn set_damaged_save_aside() {
 fn new_seed() -> Int { Random.below(1 << 40) }
 
 fn apply(seen: Bell, move: Move) -> Bool {
-  is_done = @saved_tower.change(it => it.apply(seen, move))
+  (before, is_done) = @saved_tower.change(it => (copy it, it.apply(seen, move)))
+  if is_done { @histories.get_or_insert(seen.mold, History(seen)).note(before, move, @tower) }
   note_outcome(seen, is_done)
   is_done
 }
@@ -203,6 +211,11 @@ pub fn pencil(ring: Ring) { _ = apply(@bell, :pencil(ring)) }
 pub fn rub_out(ring: Ring) { _ = apply(@bell, :rub_out(ring)) }
 
 pub fn rub_out_plan() { _ = apply(@bell, :rub_out_plan) }
+
+pub fn undo() {
+  marks = @earlier_marks else return
+  _ = apply(@bell, :restore(marks))
+}
 
 fn agrees_to_cut(seen: Bell) -> Bool {
   await dialog.confirm(

@@ -3,7 +3,7 @@ import widgets/shortcuts { Command }
 import ./casting { Ring, ring_count }
 import ./foundry
 
-type Order = choose(Ring) | cut | pencil | rub_out | strike | hear_in_tune
+type Order = choose(Ring) | cut | pencil | rub_out | undo | strike | hear_in_tune
 
 const ring_keys = List.filled_by(ring_count, ring => Command {
   id: Order.choose(ring),
@@ -15,6 +15,7 @@ const tool_keys: List<Command<Order>> = [
   Command { id: :cut, label: "Cut it", keys: "c" },
   Command { id: :pencil, label: "Pencil a cut", keys: "p" },
   Command { id: :rub_out, label: "Rub one out", keys: "r" },
+  Command { id: :undo, label: "Undo", keys: "u" },
   Command { id: :strike, label: "Strike", keys: "s" },
   Command { id: :hear_in_tune, label: "Hear it in tune", keys: "t" },
 ]
@@ -25,12 +26,17 @@ pub fn press(event: KeyEvent) {
   // A key that's held down mustn't grind a ring away.
   if event.repeat { return }
 
+  // The listener leaves a tone's list all its keys, but U picks nothing there, and a slip in a list
+  // is just when it's wanted.
+  if event.in_text_field and shortcuts.keys_of(event) == "u" { foundry.undo() }
+
   order = @listener.press(event, ring_keys + tool_keys) else return
   match order {
     :choose(ring) => foundry.choose_ring(ring)
     :cut => foundry.cut(foundry.chosen_ring)
     :pencil => foundry.pencil(foundry.chosen_ring)
     :rub_out => foundry.rub_out(foundry.chosen_ring)
+    :undo => foundry.undo()
     :strike => foundry.strike()
     :hear_in_tune => foundry.hear_in_tune()
   }

@@ -36,6 +36,18 @@ test "on a phone, the readings are in sight with Cut, and the plan's figures wit
   }
 }
 
+test "on a phone, Undo can be reached, and shares a line with Hang" {
+  tab = open_with(sample(trial_cuts))
+  tab.resize(390, 800)
+  pencil_rings(tab, [1])
+  tab.focus("Undo")
+  undo = tab.bounding_box("Undo")
+  expect is_inside(undo, 390.0, 800.0) and not undo.overlaps(tab.bounding_box(css(".console")))
+  expect undo.y == tab.bounding_box("Hang the bell").y
+  tab.click("Undo")
+  expect tab.count(css(".planned")) == 0
+}
+
 test "a plan's longest figures overlap nothing on the gauges" {
   tab = open_with(
     sample(trial_cuts, plan: [1, 3, 4, 6, 8].flat_map(number => List.filled(7, number)))

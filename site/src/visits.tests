@@ -60,6 +60,13 @@ pub fn name_rings(tab: BrowserTab, numbers: [Int]) {
   }
 }
 
+// The ring that's named for each tone, or 0.
+pub fn names(tab: BrowserTab) -> Text {
+  Tone.all.map(tone => tab.value("The ring that governs the {tone.name}")).join(" ")
+}
+
+pub const no_names = "0 0 0 0 0"
+
 pub fn choose_bell(tab: BrowserTab, name: Str) { tab.click(css(".name", text: name)) }
 
 pub fn readings(tab: BrowserTab) -> Text { tab.texts(css(".cents")).join(" ") }
