@@ -29,7 +29,7 @@ live older_save = storage.slot<Tower?>(older_key, none)
 
 // This stands in while the browser has no tower that can be read.
 var shown_tower = @older_save.value else Tower(new_seed())
-live saved_tower = storage.slot(save_key, @shown_tower)
+live saved_tower = storage.slot(save_key, @shown_tower, on.outside_change: forget_stale_histories())
 live saved_mold = storage.slot("mold", Mold.wren)
 
 // After a crash the save may be behind its backup, so until that's been read, no bell is shown or
@@ -68,6 +68,8 @@ var histories = Map<Mold, History>()
 
 live earlier_marks = @histories.get(@bell.mold)?.latest(@tower)
 pub live can_undo = @earlier_marks is not none
+
+fn forget_stale_histories() { @histories.retain((_, history) => history.is_current(@tower)) }
 
 task read_backup {
   var refusals = 0
@@ -141,7 +143,8 @@ fn new_seed() -> Int { Random.below(1 << 40) }
 
 fn apply(seen: Bell, move: Move) -> Bool {
   (before, is_done) = @saved_tower.change(it => (copy it, it.apply(seen, move)))
-  if is_done { @histories.get_or_insert(seen.mold, History(seen)).note(before, move, @tower) }
+  after = copy @tower
+  if is_done { @histories.get_or_insert(seen.mold, History(seen)).note(before, move, after) }
   note_outcome(seen, is_done)
   is_done
 }

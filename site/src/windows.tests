@@ -1,14 +1,25 @@
 // A window may be behind the save: it has a question open, or hasn't yet heard of another's move.
-import test_tabs { css, open_tab, wait }
+import json
+import test_tabs { BrowserTab, css, open_tab, wait }
+import ./molds { Mold }
 import ./samples { good_plan, sample, trial_cuts, true_cuts }
 import ./speaker { Speaker }
 import ./tones { Tone }
+import ./tower { Move, Tower }
 import ./visits {
-  SilentSpeaker, choose_bell, cut_plan, name_rings, open_with, pencil_rings, pencilled, planned,
-  readings, save_of,
+  SilentSpeaker, choose_bell, cut_plan, name_rings, names, no_plan, open_with, pencil_rings,
+  pencilled, planned, readings, save_of,
 }
 
 with test_tabs, Speaker = SilentSpeaker {}
+
+// Makes these moves as another window would, while this one is asleep.
+fn miss_moves(tab: BrowserTab, mold: Mold, moves: [Move]) {
+  saved = tab.stored(:local, "bells") else panic("the bells are saved")
+  var tower = json.try_decode<Tower>(saved) else panic("it's a tower")
+  for move in moves { expect tower.apply(tower.bell(mold), move) }
+  tab.store(:local, "bells", json.encode(tower), is_heard: false)
+}
 
 test "a yes doesn't hang a bell that another window has cast since" {
   tab = open_with(sample(trial_cuts))
@@ -142,4 +153,52 @@ test "a finished bell isn't hung unasked over a plan that the window missed" {
   tab.store(:local, "bells", save_of(bell), is_heard: false)
   tab.click("Hang the bell")
   expect tab.count(css(".stars")) == 0 and pencilled(tab) == "0 1 0 0 0 0 0 0"
+}
+
+test "only the window that last changed a plan can undo it, and only its own changes" {
+  (first, second) = (open_with(sample(trial_cuts)), open_tab("/"))
+  pencil_rings(first, [1])
+  expect second.is_disabled("Undo") and first.is_enabled("Undo")
+  pencil_rings(second, [2])
+  expect planned(second) == "+24 +4 +30 +36 +20" and first.is_disabled("Undo")
+  second.click("Undo")
+  for tab in [first, second] {
+    tab.press("u")
+    expect pencilled(tab) == "1 0 0 0 0 0 0 0" and tab.is_disabled("Undo")
+  }
+}
+
+test "another window's name ends the undoing of that bell alone" {
+  (tab, other) = (open_with(sample(trial_cuts)), open_tab("/"))
+  pencil_rings(tab, [1])
+  choose_bell(tab, "Robin")
+  name_rings(tab, [2])
+  name_rings(other, [2, 5])
+  expect tab.is_disabled("Undo") and names(tab) == "2 5 0 0 0"
+  choose_bell(tab, "Wren")
+  tab.click("Undo")
+  expect pencilled(other) == no_plan
+}
+
+test "an Undo doesn't wipe out a move that the window missed" {
+  (missed, can_undo) = each(
+    (sample([4], plan: [4, 4]), false),
+    (sample([4, 4]), false),
+    (sample([4, 1], plan: [4]), true),
+  )
+  tab = open_with(sample([4]))
+  pencil_rings(tab, [4])
+  tab.store(:local, "bells", save_of(missed), is_heard: false)
+  tab.click("Undo")
+  expect tab.stored(:local, "bells") == save_of(missed) and tab.is_enabled("Undo") == can_undo
+  expect tab.is_visible("Nothing was done, since another window had changed this bell.")
+}
+
+test "a missed move on another bell leaves this one's changes to undo" {
+  tab = open_with(sample([4]))
+  pencil_rings(tab, [4])
+  miss_moves(tab, :robin, [:name(:hum, 0)])
+  pencil_rings(tab, [4])
+  for _ in 0..2 { tab.click("Undo") }
+  expect pencilled(tab) == no_plan
 }
