@@ -66,8 +66,7 @@ pub live is_overtaken = @overtaken == @bell
 // These aren't saved, since they belong to this window.
 var histories = Map<Mold, History>()
 
-live earlier_marks = @histories.get(@bell.mold)?.latest(@tower)
-pub live can_undo = @earlier_marks is not none
+pub live can_undo = @histories.get(@bell.mold)?.latest(@tower) is not none
 
 fn forget_stale_histories() { @histories.retain((_, history) => history.is_current(@tower)) }
 
@@ -216,8 +215,9 @@ pub fn rub_out(ring: Ring) { _ = apply(@bell, :rub_out(ring)) }
 pub fn rub_out_plan() { _ = apply(@bell, :rub_out_plan) }
 
 pub fn undo() {
-  marks = @earlier_marks else return
-  _ = apply(@bell, :restore(marks))
+  history = @histories.get(@bell.mold) else return
+  marks = history.latest(@tower) else return
+  _ = apply(@bell, :restore(marks, history.left_at))
 }
 
 fn agrees_to_cut(seen: Bell) -> Bool {

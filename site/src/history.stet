@@ -2,16 +2,19 @@
 import ./bell { Bell, Marks }
 import ./tower { Move, Tower }
 
-// `left` is the bell as this window last left it. `earlier` has the plan and names from before each
-// change, with the latest last.
-pub type History { left: Bell, earlier: List<Marks> = [] }
+// `left` is the bell as this window last left it, and `left_at` is the tower's count of changes
+// then. `earlier` has the plan and names from before each change, with the latest last.
+pub type History { left: Bell, pub readonly left_at: Size = 0, earlier: List<Marks> = [] }
 
 pub fn History.new(take bell: Bell) -> History { History { left: bell } }
 
-// Whether the bell's plan and names are still this window's work.
+// Whether the bell's plan and names are still this window's work. Older builds don't say when they
+// change them, so the bell itself is compared too.
 pub fn History.is_current(self, tower: Tower) -> Bool {
   bell = tower.bell(@left.mold)
-  bell.is_cast_like(@left) and bell.marks() == @left.marks()
+  not tower.is_marked_since(@left.mold, @left_at)
+    and bell.is_cast_like(@left)
+    and bell.marks() == @left.marks()
 }
 
 // What an Undo would put back, if there's anything that it can.
@@ -26,10 +29,11 @@ pub fn History.note(edit self, before: Tower, move: Move, after: Tower) {
 
   marks = before.bell(@left.mold).marks()
   @left = after.bell(@left.mold)
+  @left_at = after.changes
   if @left.marks() == marks { return }
   match move {
     :name(_, _) | :pencil(_) | :rub_out(_) | :rub_out_plan => @earlier.push(marks)
-    :restore(_) => _ = @earlier.pop()
+    :restore(_, _) => _ = @earlier.pop()
 
     // These can't be undone, so nor can anything before them.
     :cut(_) | :cut_plan | :hang => @earlier.clear()

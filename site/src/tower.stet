@@ -14,10 +14,18 @@ pub type Move =
   | rub_out(Ring)
   | rub_out_plan
   | cut_plan
-  | restore(Marks)
+  | restore(marks: Marks, since: Size)
 
-// `changes` counts the moves and recasts, which tells the later of two saves.
-pub type Tower { pub readonly bells: List<Bell>, pub readonly changes: Size = 0 }
+const bell_count = 5
+
+// `changes` counts the moves and recasts, which tells the later of two saves. `marked_at` has that
+// count at each bell's latest change of plan or names, since a window that's asleep may miss both a
+// change and its undoing.
+pub type Tower {
+  pub readonly bells: List<Bell>,
+  pub readonly changes: Size = 0,
+  marked_at: [Size; bell_count] = [0; bell_count],
+}
   claim @bells.size == Mold.all.size
   claim every i in 0..@bells.size { Int(@bells[i].mold) == i }
 
@@ -34,6 +42,11 @@ pub fn Tower.bell(self, mold: Mold) -> Bell {
   claim result.mold == mold
 
   @bells[Int(mold)]
+}
+
+// Whether a bell has been recast, or had its plan or names changed, since the count was `changes`.
+pub fn Tower.is_marked_since(self, mold: Mold, changes: Size) -> Bool {
+  @marked_at[Int(mold)] > changes
 }
 
 // `seen` is the bell as the player saw it, which another window may have changed since. Returns
@@ -65,7 +78,7 @@ pub fn Tower.apply(edit self, seen: Bell, move: Move) -> Bool {
         before.depths[ring] > 0 and before.depths[ring] + before.plan[ring] < max_depth
       :rub_out(ring) => before.plan[ring] > 0
       :rub_out_plan | :cut_plan => before.has_plan()
-      :restore(marks) => before.can_restore(marks)
+      :restore(marks, since) => before.can_restore(marks) and not old @is_marked_since(mold, since)
       :name(_, _) | :hang => true
     }
   }
@@ -84,7 +97,7 @@ pub fn Tower.apply(edit self, seen: Bell, move: Move) -> Bool {
   claim every tone: Tone {
     if result and move is :name(named, ring) and named == tone {
       @bell(mold).guess(tone) == ring
-    } else if result and move is :restore(marks) {
+    } else if result and move is :restore(marks, _) {
       @bell(mold).guess(tone) == marks.guesses[Int(tone)]
     } else {
       @bell(mold).guess(tone) == before.guess(tone)
@@ -103,11 +116,12 @@ pub fn Tower.apply(edit self, seen: Bell, move: Move) -> Bool {
       :pencil(marked) if result and marked == ring => before.plan[ring] + 1
       :rub_out(marked) | :cut(marked) if result and marked == ring => max(0, before.plan[ring] - 1)
       :rub_out_plan | :cut_plan | :hang if result => 0
-      :restore(marks) if result => marks.plan[ring]
+      :restore(marks, _) if result => marks.plan[ring]
       else => before.plan[ring]
     }
   }
 
+  if move is :restore(_, since) and @is_marked_since(seen.mold, since) { return false }
   edit bell = @bells[Int(seen.mold)]
   if bell != seen { return false }
   is_done = match move {
@@ -118,10 +132,11 @@ pub fn Tower.apply(edit self, seen: Bell, move: Move) -> Bool {
     :rub_out(ring) => bell.rub_out(ring)
     :rub_out_plan => bell.rub_out_plan()
     :cut_plan => bell.cut_plan()
-    :restore(marks) => bell.restore(marks)
+    :restore(marks, _) => bell.restore(marks)
   }
 
   if is_done { @changes += 1 }
+  if bell.marks() != seen.marks() { @marked_at[Int(seen.mold)] = @changes }
   is_done
 }
 
@@ -137,6 +152,7 @@ pub fn Tower.recast(edit self, seen: Bell, seed: Int) -> Bool {
   if @bell(mold) != seen { return false }
   @bells[Int(mold)] = Bell(mold, mold.cast(seed))
   @changes += 1
+  @marked_at[Int(mold)] = @changes
   true
 }
 

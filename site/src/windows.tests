@@ -202,3 +202,24 @@ test "a missed move on another bell leaves this one's changes to undo" {
   for _ in 0..2 { tab.click("Undo") }
   expect pencilled(tab) == no_plan
 }
+
+test "another window's change ends the undoing, though it was changed back before this one looked" {
+  tab = open_with(sample([4]))
+  pencil_rings(tab, [4])
+  miss_moves(tab, :wren, [:pencil(3), :rub_out(3)])
+
+  // The window finds out by its next move, whichever that is.
+  if each(true, false) { pencil_rings(tab, [4]) }
+  tab.click("Undo")
+  expect pencilled(tab) == "0 0 0 1 0 0 0 0" and tab.is_disabled("Undo")
+}
+
+test "an older window's change ends the undoing too, though it doesn't say when it was made" {
+  tab = open_with(sample([4]))
+  pencil_rings(tab, [4])
+  for cuts in [2, 1] {
+    tab.store(:local, "bells", save_of(sample([4], plan: List.filled(cuts, 4))))
+  }
+
+  expect pencilled(tab) == "0 0 0 1 0 0 0 0" and tab.is_disabled("Undo")
+}
