@@ -46,6 +46,11 @@ view Rules() {
       "metal goes until you cut the plan, which takes all of its cuts at once."
     </li>
     <li>
+      <b>"Undo a slip. "</b>
+      "Undo takes back your latest change to this bell's plan or names, and each press goes one further "
+      "back. It never puts metal back, and a reload forgets what there was to undo."
+    </li>
+    <li>
       <b>"Hang the bell. "</b>
       "There's a star for a sweet chord, one for five right names, and one for every tone at exactly 0."
     </li>

@@ -31,12 +31,14 @@ test "the keys still work once the button that had the focus is disabled" {
   expect pencilled(tab) == "1 0 0 0 0 0 0 0"
 }
 
-test "the rules explain the pencil and its keys" {
+test "the rules explain the pencil, Undo and their keys" {
   tab = open_with(sample([]))
   tab.click("How to play")
-  for words in ["Plan in pencil.", "Pencil a cut", "Rub one out"] {
+  for words in ["Plan in pencil.", "Pencil a cut", "Rub one out", "Undo a slip."] {
     expect tab.has_text(css("dialog"), words)
   }
+
+  expect tab.texts(css("dialog .row > span")).has("U Undo")
 }
 
 test "holding the key takes one cut" {
