@@ -1,3 +1,4 @@
+import json
 import test_tabs { BrowserTab, css, wait }
 import ./samples { good_plan, nearly_there, sample, trial_cuts }
 import ./speaker { Speaker }
@@ -164,4 +165,47 @@ test "a recast bell doesn't get the old one's name, though both were left blank"
   name_rings(tab, [2])
   tab.click("Undo")
   expect names(tab) == no_names and tab.is_disabled("Undo")
+}
+
+// These are moves on ring 1 or the hum, apart from `cut_another`.
+type Step = pencil | rub_out | rub_out_plan | name(Bool) | cut | cut_another | cut_plan | undo
+
+table move_for(step: Step) -> Move? {
+  :pencil       => :pencil(0)
+  :rub_out      => :rub_out(0)
+  :rub_out_plan => :rub_out_plan
+  :name(is_set) => :name(:hum, if is_set { 3 } else { none })
+  :cut          => :cut(0)
+  :cut_another  => :cut(1)
+  :cut_plan     => :cut_plan
+  :undo         => none
+}
+
+// Each step says which window takes it. Neither hears of the other's moves until its own next step.
+test "two windows undo just what a plain model does" (steps: List<(Bool, Step)>) {
+  start = sample([1; 4])
+  var tower = json.decode<Tower>(visits.save_of(start))
+  var histories = [History(start), History(start)]
+
+  // The model has one pile of earlier bells, which belongs to the window that last added to it.
+  var pile = List<Bell>(), owner = 0
+  for (is_second, step) in steps {
+    (window, before, seen) = (Int(is_second), copy tower, copy tower.bell(:wren))
+    fits = pile.last() is some(latest) and latest.plan[0] + seen.depths[0] <= 8
+    marks = histories[window].latest(tower)
+    expect marks == if window == owner and fits { pile.last()?.marks() } else { none }
+
+    undoing = marks.map(earlier => Move.restore(earlier, histories[window].left_at))
+    move = move_for(step) else undoing else continue
+    if tower.apply(seen, move) { histories[window].note(before, move, tower) }
+
+    bell = tower.bell(:wren)
+    if step == :undo {
+      expect bell.marks() == pile.pop()?.marks() and bell.depths == seen.depths
+    } else if bell.plan != seen.plan or bell.guesses != seen.guesses {
+      if window != owner or bell.depths != seen.depths { pile.clear() }
+      if bell.depths == seen.depths { pile.push(seen) }
+      owner = window
+    }
+  }
 }
