@@ -30,6 +30,12 @@ async function press(...labels) {
   }
 }
 
+// Runs in the page.
+const texts = (...selectors) =>
+  selectors.map((selector) =>
+    [...document.querySelectorAll(selector)].map((found) => found.textContent).join(" "),
+  );
+
 // Returns the bells at the next visit, and checks that the visit after that has the same ones.
 async function afterKilling(browser, profile, setUp) {
   await sleep(3000);
@@ -81,12 +87,6 @@ test("a bell's last cuts, its names and its stars outlast a killed browser", asy
 });
 
 test("a plan outlasts a killed browser, and so do its cuts once they're taken", async () => {
-  // Runs in the page.
-  const texts = (...selectors) =>
-    selectors.map((selector) =>
-      [...document.querySelectorAll(selector)].map((found) => found.textContent).join(" "),
-    );
-
   // This is the tried bell, as the last build before the pencil saved it.
   const { tower } = saveWith("wren", { depths: [1, 1, 1, 1, 1, 1, 1, 1], last_cut: 7 });
   const browser = launch("plan");
@@ -110,6 +110,20 @@ test("a plan outlasts a killed browser, and so do its cuts once they're taken", 
     "0 0 0 0 0",
     "0 0 0 0 0 0 0 0",
     "fell 26 fell 20 fell 30 fell 39 fell 24",
+  ]);
+});
+
+test("what an Undo leaves outlasts a killed browser, and there's then nothing to undo", async () => {
+  const browser = launch("undo");
+  const tab = await browser.open(saveWith("wren", { depths: [1, 1, 1, 1, 1, 1, 1, 1] }));
+  await tab.run(press, "Pencil a cut from ring 1", "Pencil a cut from ring 3", "Undo");
+  await sleep(3000);
+  await browser.kill();
+
+  const again = await launch("undo").open();
+  assert.deepEqual(await again.run(texts, ".pencilled", ".desk footer :disabled"), [
+    "1 0 0 0 0 0 0 0",
+    "Undo",
   ]);
 });
 

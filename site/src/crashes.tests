@@ -90,6 +90,18 @@ test "a bell's own plan outlasts a killed browser, and takes no metal" {
   expect pencilled(next) == "1 0 2 1 0 1 0 2"
 }
 
+test "what an Undo leaves outlasts a killed browser, whose disk had the undone change" {
+  tab = open_with(sample(trial_cuts))
+  pencil_rings(tab, [1, 3])
+  written = local_texts(tab)
+  tab.click("Undo")
+
+  next = kill([tab], written)
+  next.visit("/")
+  expect pencilled(next) == "1 0 0 0 0 0 0 0" and planned(next) == "+26 +4 +30 +36 +24"
+  expect next.is_disabled("Undo")
+}
+
 // This bell's tones, falls, first name, cuts, plan and figures, and every bell's stars.
 fn survey(tab: BrowserTab, mold: Mold) -> List<Text> {
   choose_bell(tab, mold.label)
