@@ -68,7 +68,9 @@ var histories = Map<Mold, History>()
 
 pub live can_undo = @histories.get(@bell.mold)?.latest(@tower) is not none
 
-fn forget_stale_histories() { @histories.retain((_, history) => history.is_current(@tower)) }
+fn forget_stale_histories() {
+  @histories.retain((_, history) => history.is_current(@tower))
+}
 
 task read_backup {
   var refusals = 0
@@ -143,7 +145,10 @@ fn new_seed() -> Int { Random.below(1 << 40) }
 fn apply(seen: Bell, move: Move) -> Bool {
   (before, is_done) = @saved_tower.change(it => (copy it, it.apply(seen, move)))
   after = copy @tower
-  if is_done { @histories.get_or_insert(seen.mold, History(seen)).note(before, move, after) }
+  if is_done {
+    @histories.get_or_insert(seen.mold, History(seen)).note(before, move, after)
+  }
+
   note_outcome(seen, is_done)
   is_done
 }

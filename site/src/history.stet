@@ -17,6 +17,13 @@ pub fn History.is_current(self, tower: Tower) -> Bool {
     and bell.marks() == @left.marks()
 }
 
+pub spec fn History.bell_in(self, tower: Tower) -> Bell { tower.bell(@left.mold) }
+
+// All that the window could go back through, if each plan still fits.
+pub spec fn History.pile(self, tower: Tower) -> [Marks] {
+  if @is_current(tower) { @earlier } else { [] }
+}
+
 // What an Undo would put back, if there's anything that it can.
 pub fn History.latest(self, tower: Tower) -> Marks? {
   marks = try @earlier.last()
@@ -30,10 +37,10 @@ pub fn History.note(edit self, before: Tower, move: Move, after: Tower) {
   marks = before.bell(@left.mold).marks()
   @left = after.bell(@left.mold)
   @left_at = after.changes
-  if @left.marks() == marks { return }
   match move {
-    :name(_, _) | :pencil(_) | :rub_out(_) | :rub_out_plan => @earlier.push(marks)
     :restore(_, _) => _ = @earlier.pop()
+    _ if @left.marks() == marks => {}
+    :name(_, _) | :pencil(_) | :rub_out(_) | :rub_out_plan => @earlier.push(marks)
 
     // These can't be undone, so nor can anything before them.
     :cut(_) | :cut_plan | :hang => @earlier.clear()

@@ -121,6 +121,16 @@ pub fn Tower.apply(edit self, seen: Bell, move: Move) -> Bool {
     }
   }
 
+  // Every change to a plan or to names is noted, and nothing else is.
+  claim every other: Mold, count: Size {
+    @is_marked_since(other, count)
+      == if @bell(other).marks() != old @bell(other).marks() {
+        count < @changes
+      } else {
+        old @is_marked_since(other, count)
+      }
+  }
+
   if move is :restore(_, since) and @is_marked_since(seen.mold, since) { return false }
   edit bell = @bells[Int(seen.mold)]
   if bell != seen { return false }
