@@ -18,13 +18,15 @@ footer {
 
 .end { margin-left: auto }
 
+/* This keeps the four buttons on one line. */
+@media (max-width: 68rem) {
+  footer .ghost { padding-inline: 0.4rem }
+}
+
 @media (max-width: 56rem) {
   .desk { padding: 0.75rem 0.5rem }
 }
 
 @media (max-width: 32rem) {
   .desk { --margin: 4.9rem }
-
-  /* This keeps the four buttons on one line. */
-  footer .ghost { padding-inline: 0.4rem }
 }

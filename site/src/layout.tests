@@ -48,6 +48,12 @@ test "on a phone, Undo can be reached, and shares a line with Hang" {
   expect tab.count(css(".planned")) == 0
 }
 
+test "Undo shares a line with Hang on the narrowest desk that stands beside the lathe" {
+  tab = open_with(sample(trial_cuts))
+  tab.resize(900, 800)
+  expect tab.bounding_box("Undo").y == tab.bounding_box("Hang the bell").y
+}
+
 test "a plan's longest figures overlap nothing on the gauges" {
   tab = open_with(
     sample(trial_cuts, plan: [1, 3, 4, 6, 8].flat_map(number => List.filled(7, number)))
