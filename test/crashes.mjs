@@ -5,6 +5,7 @@ import { test } from "node:test";
 import { setTimeout as sleep } from "node:timers/promises";
 import { launch } from "./support/chromium.mjs";
 import { saveWith } from "./support/samples.mjs";
+import { press, texts } from "./support/steps.mjs";
 
 // Runs in the page, and returns what it shows of each bell, from Wren to Bittern.
 async function tower() {
@@ -21,20 +22,6 @@ async function tower() {
   }
   return bells;
 }
-
-// Runs in the page. The pause lets it draw the next button.
-async function press(...labels) {
-  for (const label of labels) {
-    await new Promise((resolve) => setTimeout(resolve, 50));
-    click(label);
-  }
-}
-
-// Runs in the page.
-const texts = (...selectors) =>
-  selectors.map((selector) =>
-    [...document.querySelectorAll(selector)].map((found) => found.textContent).join(" "),
-  );
 
 // Returns the bells at the next visit, and checks that the visit after that has the same ones.
 async function afterKilling(browser, profile, setUp) {

@@ -19,6 +19,7 @@ const server = createServer(async (request, response) => {
 });
 await once(server.listen(0, "127.0.0.1"), "listening");
 const address = `http://127.0.0.1:${server.address().port}/`;
+const otherPage = "bell.svg";
 
 const profiles = await mkdtemp(join(tmpdir(), "bell-"));
 const browsers = [];
@@ -87,7 +88,7 @@ export function launch(profile) {
 
   // Opens the page in a new tab. If `saved` is given, its values replace all that the site has stored.
   // `setUp` runs in the page, before its own script.
-  async function open(saved, setUp = () => {}) {
+  async function open(saved, setUp = () => {}, path = "") {
     const { targetId } = await send("Target.createTarget", { url: "about:blank" });
     const { sessionId } = await send("Target.attachToTarget", { targetId, flatten: true });
     const tell = (method, params) => send(method, params, sessionId);
@@ -97,12 +98,13 @@ export function launch(profile) {
     await tell("Page.addScriptToEvaluateOnNewDocument", {
       source: `(${prepare})(${JSON.stringify(saved ?? {})}); (${setUp})()`,
     });
-    await Promise.all([next("Page.loadEventFired"), tell("Page.navigate", { url: address })]);
+    const visit = (path) =>
+      Promise.all([next("Page.loadEventFired"), tell("Page.navigate", { url: address + path })]);
+    await visit(path);
 
-    // Waits for the bells, and returns what `steps(...args)` returns in the page.
-    async function run(steps, ...args) {
+    async function evaluate(expression) {
       const { result, exceptionDetails } = await tell("Runtime.evaluate", {
-        expression: `until(".cents").then(() => (${steps})(...${JSON.stringify(args)}))`,
+        expression,
         awaitPromise: true,
         returnByValue: true,
       });
@@ -110,11 +112,39 @@ export function launch(profile) {
       return result.value;
     }
 
+    // Waits for the bells, and returns what `steps(...args)` returns in the page.
+    const run = (steps, ...args) =>
+      evaluate(`until(".cents").then(() => (${steps})(...${JSON.stringify(args)}))`);
+
+    // Freezes the page, or leaves it so that it's kept for Back. Returns a function that wakes it.
+    async function putToSleep(how) {
+      if (how === "frozen") {
+        // Without a tab in front of it, it would be thawed as soon as the others had closed.
+        await send("Target.createTarget", { url: "about:blank" });
+        await tell("Page.setWebLifecycleState", { state: "frozen" });
+        return () => tell("Page.setWebLifecycleState", { state: "active" });
+      }
+
+      await evaluate("window.hasSlept = true");
+      await visit(otherPage);
+      return async () => {
+        await Promise.all([next("Page.frameNavigated"), evaluate("setTimeout(() => history.back())")]);
+        assert.ok(await evaluate("window.hasSlept"), "Chromium didn't keep the page");
+      };
+    }
+
     // This waits until the page has gone, since one that's open saves its bells again if they're lost.
     const close = () =>
       Promise.all([next("Target.detachedFromTarget"), send("Target.closeTarget", { targetId })]);
 
-    return { run, close };
+    return { run, evaluate, putToSleep, close };
+  }
+
+  // Runs a script beside the site's storage, without opening the game.
+  async function tamper(script) {
+    const tab = await open(null, undefined, otherPage);
+    await tab.evaluate(script);
+    await tab.close();
   }
 
   // Ends all of its processes at once, so that none of them can finish saving.
@@ -126,7 +156,7 @@ export function launch(profile) {
   }
 
   browsers.push({ kill });
-  return { open, kill };
+  return { open, tamper, kill };
 }
 
 let shared;

@@ -31,3 +31,6 @@ export function saveWith(onLathe, fields = {}) {
   }));
   return { tower: { bells }, mold: onLathe };
 }
+
+// Wren has had one cut from each ring, and reads +26 +20 +30 +39 +24.
+export const tried = { bells: saveWith("wren", { depths: [1, 1, 1, 1, 1, 1, 1, 1] }).tower };
