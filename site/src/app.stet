@@ -39,6 +39,9 @@ claim before foundry.apply(seen, move) {
 // Nothing gets round that yes by making new bells, other than the five that the page opens with.
 claim never uses Bell.new except [Tower.recast, foundry.shown_tower]
 
+// Only one function writes the backup, and it claims never to put fewer moves in place of more.
+claim never uses Backup.write except [foundry.back_up]
+
 // Nothing peeks at a bell by cutting or hanging a copy of it, but the founder when she's asked.
 claim never uses Bell.cut except [foundry.apply, foundry.ask_founder]
 claim never uses Bell.cut_plan except [foundry.apply]

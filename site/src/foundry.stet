@@ -12,7 +12,7 @@ import ./molds { Mold }
 import ./score { Wave }
 import ./sound
 import ./tones { Tone }
-import ./tower { Move, Tower }
+import ./tower { Move, Tower, may_replace }
 import ./wording
 
 const cutting_time = 450ms
@@ -126,6 +126,11 @@ task keep_tower {
 }
 
 fn back_up() {
+  claim before Backup.write(text) {
+    last Backup.read returned answer
+      and may_replace(text, if answer is :found(kept) { kept } else { none })
+  }
+
   for _ in 0..backup_tries {
     text = Storage.get(:local, save_key) else return
     if await Backup.write(text) is :written { return }

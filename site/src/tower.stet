@@ -182,6 +182,17 @@ pub proof fn fresh_bells_replace_no_backup(seed: Int, backup: Tower) {
   claim Tower(seed) == backup or Tower(seed).yields_to(backup)
 }
 
+// Whether this text may be written over a save or a backup. It has to be a tower, and what's there
+// mustn't be one with more changes.
+pub fn may_replace(text: Str?, stored: Str?) -> Bool {
+  next = tower_in(text) else return false
+  last = tower_in(stored) else return true
+  next.changes >= last.changes
+}
+
+// What a save or a backup holds. It's none if that's missing or damaged.
+pub fn tower_in(text: Str?) -> Tower? { json.try_decode<Tower>(try text) }
+
 // The smallest bell that's still to be hung.
 pub fn Tower.next_to_tune(self) -> Mold? {
   claim (result is none) == every mold: Mold { @bell(mold).is_hung }

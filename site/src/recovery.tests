@@ -1,0 +1,106 @@
+// A window that sleeps through other windows' moves, beside a save that's lost and a disk that
+// fails.
+import json
+import test_tabs { BrowserTab, css, open_blank_tab, wait }
+import ./backup { Backup }
+import ./samples { sample }
+import ./speaker { Speaker }
+import ./tower { Tower, tower_in }
+import ./visits { SilentSpeaker, save_of }
+
+with test_tabs, Speaker = SilentSpeaker {}, Backup = FakeDisk {}
+
+type Health = sound | refusing | stalled
+
+shared type FakeDisk { text: Text? = none, health: Health = :sound, has_lost_moves: Bool = false }
+
+FakeDisk is Backup {
+  fn read(self) -> Backup.read {
+    match @health {
+      :sound => :found(@text else return :missing)
+      :refusing => :refused
+
+      // From a fake, this means that the call goes on waiting.
+      :stalled => :timed_out
+    }
+  }
+
+  fn write(edit self, text: Str) -> Backup.write {
+    if moves_in(text) < moves_in(@text) { @has_lost_moves = true }
+    @text = text
+    :written
+  }
+}
+
+fn moves_in(text: Str?) -> Int { tower_in(text)?.changes else -1 }
+
+// Each move names the next ring for the hum, so that the page shows which save it has.
+fn after_naming(text: Str?, moves: Int) -> Text {
+  var tower = tower_in(text) else json.decode<Tower>(save_of(sample([4])))
+  for _ in 0..moves {
+    _ = tower.apply(tower.bell(:wren), :name(:hum, tower.changes % 8))
+  }
+
+  json.encode(tower)
+}
+
+type Step =
+  | move
+  | other_window_moves
+  | lose_save(is_garbled: Bool)
+  | stand_in_is_saved
+  | set_disk(Health)
+  | reload
+
+// Each step says whether the window is awake to hear of it.
+type Visit = List<(Bool, Step)> where it.size <= 6
+
+fn take_step(tab: BrowserTab, step: Step, is_heard: Bool) {
+  saved = tab.stored(:local, "bells")
+  match step {
+    :move => if tab.count(css(".figure")) > 0 { tab.click("Ring 4 lowers the hum by 20") }
+    :other_window_moves => {
+      later =
+        after_naming(if moves_in(saved) < moves_in(Backup.text) { Backup.text } else { saved }, 2)
+      Backup.text = later
+      tab.store(:local, "bells", later, is_heard: is_heard)
+    }
+    :lose_save(is_garbled) =>
+      tab.store(:local, "bells", if is_garbled { "nonsense" } else { none }, is_heard: is_heard)
+
+    // The save was lost, and a window that had slept since the start has saved its own bells.
+    :stand_in_is_saved => tab.store(:local, "bells", after_naming(none, 0), is_heard: is_heard)
+    :set_disk(health) => Backup.health = health
+    :reload => tab.reload()
+  }
+}
+
+test "no bells in the save or its backup are replaced by bells with fewer moves" (visit: Visit) {
+  set_time_limit(120s)
+  tab = open_blank_tab()
+  tab.set_frame_rate(1)
+  tab.store(:local, "bells", after_naming(none, 0))
+  tab.visit("/")
+  for (is_heard, step) in visit {
+    before = moves_in(tab.stored(:local, "bells"))
+    take_step(tab, step, is_heard)
+    wait(1s)
+    if step is not :lose_save(_) | :stand_in_is_saved {
+      expect moves_in(tab.stored(:local, "bells")) >= before
+    }
+
+    expect not Backup.has_lost_moves
+  }
+
+  // Once the disk is sound and the window wakes to a lost save, it has the latest bells.
+  Backup.health = :sound
+  wait(3s)
+  latest = moves_in(Backup.text)
+  tab.store(:local, "bells", "lost")
+  wait(1s)
+  saved = tab.stored(:local, "bells")
+  expect moves_in(saved) >= latest and Backup.text == saved and not Backup.has_lost_moves
+
+  named = tower_in(saved)?.bell(:wren).guess(:hum)
+  expect tab.value("The ring that governs the hum") == "{named.map(ring => ring + 1) else 0}"
+}
