@@ -15,7 +15,7 @@ import ./lathe { Lathe }
 import ./plan { Plan }
 import ./sound
 import ./speaker { Speaker, WebSpeaker }
-import ./tower { Tower }
+import ./tower { Tower, may_replace }
 
 with Speaker = WebSpeaker {}, Backup = FileBackup {}
 
@@ -39,8 +39,10 @@ claim before foundry.apply(seen, move) {
 // Nothing gets round that yes by making new bells, other than the five that the page opens with.
 claim never uses Bell.new except [Tower.recast, foundry.shown_tower]
 
-// Only one function writes the backup, and it claims never to put fewer moves in place of more.
-claim never uses Backup.write except [foundry.back_up]
+// No backup is written until it has been read, and then not with fewer moves than it had.
+claim before Backup.write(text) {
+  any foundry.read_backup() returned kept { may_replace(text, kept) }
+}
 
 // Nothing peeks at a bell by cutting or hanging a copy of it, but the founder when she's asked.
 claim never uses Bell.cut except [foundry.apply, foundry.ask_founder]

@@ -1,5 +1,4 @@
 // The page's state, and the things that the player can do to it.
-import json
 import storage
 import widgets/dialog
 import ./backup { Backup }
@@ -12,7 +11,7 @@ import ./molds { Mold }
 import ./score { Wave }
 import ./sound
 import ./tones { Tone }
-import ./tower { Move, Tower, may_replace }
+import ./tower { Move, Tower, may_replace, tower_in }
 import ./wording
 
 const cutting_time = 450ms
@@ -29,14 +28,21 @@ live older_save = storage.slot<Tower?>(older_key, none)
 
 // This stands in while the browser has no tower that can be read.
 var shown_tower = @older_save.value else Tower(new_seed())
-live saved_tower = storage.slot(save_key, @shown_tower, on.outside_change: forget_stale_histories())
+live saved_tower = storage.slot(save_key, @shown_tower, on.outside_change: note_outside_change())
 live saved_mold = storage.slot("mold", Mold.wren)
 
 // After a crash the save may be behind its backup, so until that's been read, no bell is shown or
 // saved. But a browser that won't give the backup mustn't stop the game.
+pub var is_ready = false
+
+// This is false again once the save is lost, since the bells that stand in for it may be stale.
 var is_backup_read = false
-var is_backup_overdue = false
-pub live is_ready = @is_backup_read or @is_backup_overdue
+
+// The save has changed since it was last compared with its backup.
+var is_backup_due = true
+
+// How often the save has been lost, or changed by another window.
+var outside_changes = 0
 
 pub live tower = @saved_tower.value
 pub live bell = @tower.bell(@saved_mold.value)
@@ -72,33 +78,19 @@ fn forget_stale_histories() {
   @histories.retain((_, history) => history.is_current(@tower))
 }
 
-task read_backup {
-  var refusals = 0
-  while not await restore_tower() {
-    refusals += 1
-    if refusals == backup_tries { @is_backup_overdue = true }
-    await sleep(retry_time * refusals)
-  }
-
-  @is_backup_read = true
+fn note_outside_change() {
+  forget_stale_histories()
+  @outside_changes += 1
+  if @saved_tower.found is none { @is_backup_read = false }
 }
+
+task look_for_bells { keep_backup() }
 
 task stop_waiting {
   run while not @is_ready
 
   await sleep(longest_wait)
-  @is_backup_overdue = true
-}
-
-// Returns false if the browser won't say what the backup holds.
-fn restore_tower() -> Bool {
-  answer = await Backup.read()
-  if answer is :found(text) and json.try_decode<Tower>(text) is some(kept) {
-    @saved_tower.read_again()
-    if @tower.yields_to(kept) { @saved_tower.set(kept) }
-  }
-
-  answer is :found(_) | :missing
+  @is_ready = true
 }
 
 // Bells are the player's once they're shown, so they're saved without waiting for a move, and again
@@ -116,26 +108,72 @@ task keep_tower {
   @saved_tower.read_again()
   if @saved_tower.is_unreadable { set_damaged_save_aside() }
   if @saved_tower.found is none { @saved_tower.set(@shown_tower) }
-  if @saved_tower.has_failed { return }
 
   // If this stayed, it would come back in place of a lost save, and undo the moves since.
-  if @older_save.value is not none { _ = Storage.set(:local, older_key, none) }
+  if @older_save.value is not none and not @saved_tower.has_failed {
+    _ = Storage.set(:local, older_key, none)
+  }
 
-  // A backup that hasn't been read may have later moves than these.
-  if @is_backup_read { await back_up() }
+  @is_backup_due = true
+  keep_backup()
 }
 
-fn back_up() {
-  claim before Backup.write(text) {
-    last Backup.read returned answer
-      and may_replace(text, if answer is :found(kept) { kept } else { none })
+action keep_backup() {
+  skip if running
+
+  while @is_backup_due {
+    for _ in 0..backup_tries {
+      if await back_up() { break }
+      await sleep(retry_time)
+    }
+  }
+}
+
+// Leaves the later of the save and its backup in both. The backup is read every time, since a
+// window can't know what it has slept through. Returns false if the browser won't write it.
+fn back_up() -> Bool {
+  kept = await read_backup()
+  restore_tower(kept)
+  @is_ready = true
+  @is_backup_read = true
+  @is_backup_due = false
+
+  text = Storage.get(:local, save_key) else return true
+  if @saved_tower.has_failed or text == kept or not may_replace(text, kept) { return true }
+  await Backup.write(text) is :written
+}
+
+// Keeps asking until the browser says what the backup holds.
+fn read_backup() -> Text? {
+  var refusals = 0
+  loop {
+    changes_before = @outside_changes
+    answer = await Backup.read()
+
+    // If this window slept while it waited, the answer may be out of date.
+    @saved_tower.read_again()
+    if @outside_changes != changes_before { continue }
+    if answer is :found(text) { return text }
+    if answer is :missing { return none }
+
+    refusals += 1
+    if refusals == backup_tries { @is_ready = true }
+    await sleep(retry_time * refusals)
+  }
+}
+
+fn restore_tower(kept: Str?) {
+  backup = tower_in(kept) else return
+
+  // A tie goes to the backup only while the save may be a stand-in.
+  if not @tower.yields_to(backup) or (@is_backup_read and backup.changes == @tower.changes) {
+    return
   }
 
-  for _ in 0..backup_tries {
-    text = Storage.get(:local, save_key) else return
-    if await Backup.write(text) is :written { return }
-    await sleep(retry_time)
-  }
+  // A window that couldn't save hasn't heard of what other windows have saved since.
+  if not may_replace(kept, Storage.get(:local, save_key)) { return }
+  @saved_tower.set(backup)
+  forget_stale_histories()
 }
 
 // A slot won't save its stand-in over text that it can't read. This moves the text to where the

@@ -6,7 +6,7 @@ import ./backup { Backup }
 import ./samples { sample }
 import ./speaker { Speaker }
 import ./tower { Tower, tower_in }
-import ./visits { SilentSpeaker, save_of }
+import ./visits { SilentSpeaker, names, save_of }
 
 with test_tabs, Speaker = SilentSpeaker {}, Backup = FakeDisk {}
 
@@ -75,12 +75,61 @@ fn take_step(tab: BrowserTab, step: Step, is_heard: Bool) {
   }
 }
 
-test "no bells in the save or its backup are replaced by bells with fewer moves" (visit: Visit) {
-  set_time_limit(120s)
+fn open_saved() -> BrowserTab {
   tab = open_blank_tab()
   tab.set_frame_rate(1)
   tab.store(:local, "bells", after_naming(none, 0))
   tab.visit("/")
+  tab
+}
+
+test "a move on a save that was lost unheard doesn't beat a backup with as many moves, or more" {
+  tab = open_saved()
+  later = after_naming(none, each(1, 2))
+  Backup.text = later
+  tab.store(:local, "bells", none, is_heard: false)
+  tab.click("Ring 4 lowers the hum by 20")
+  expect Backup.text == later and tab.stored(:local, "bells") == later
+}
+
+test "a window whose own bells are later than the backup's keeps them when the save is lost" {
+  tab = open_saved()
+  for _ in 0..3 { tab.click("Ring 4 lowers the hum by 20") }
+  own = tab.stored(:local, "bells")
+  Backup.text = after_naming(none, 2)
+  tab.store(:local, "bells", none)
+  expect names(tab) == "4 0 0 0 0" and tab.stored(:local, "bells") == own and Backup.text == own
+}
+
+test "an answer from before the window slept isn't trusted" {
+  tab = open_saved()
+  Backup.health = :stalled
+  tab.click("Ring 4 lowers the hum by 20")
+  Backup.text = after_naming(none, 5)
+  tab.store(:local, "bells", none, is_heard: false)
+  Backup.read.answer_next(:found(after_naming(none, 0)))
+  Backup.health = :sound
+  wait(1s)
+  expect names(tab) == "5 0 0 0 0" and not Backup.has_lost_moves
+}
+
+test "a window that couldn't save doesn't put a late backup over another window's later save" {
+  Backup.text = after_naming(none, 2)
+  Backup.health = :refusing
+  tab = open_blank_tab()
+  tab.set_storage_full(true)
+  tab.visit("/")
+  wait(1s)
+  tab.set_storage_full(false)
+  tab.store(:local, "bells", after_naming(none, 5))
+  Backup.health = :sound
+  wait(2s)
+  expect tab.stored(:local, "bells") == after_naming(none, 5)
+}
+
+test "no bells in the save or its backup are replaced by bells with fewer moves" (visit: Visit) {
+  set_time_limit(120s)
+  tab = open_saved()
   for (is_heard, step) in visit {
     before = moves_in(tab.stored(:local, "bells"))
     take_step(tab, step, is_heard)

@@ -1,11 +1,12 @@
 // A window may be behind the save: it has a question open, or hasn't yet heard of another's move.
 import json
 import test_tabs { BrowserTab, css, open_tab, wait }
+import ./bell { Bell }
 import ./molds { Mold }
 import ./samples { good_plan, sample, trial_cuts, true_cuts }
 import ./speaker { Speaker }
 import ./tones { Tone }
-import ./tower { Move, Tower }
+import ./tower { Move, Tower, tower_in }
 import ./visits {
   SilentSpeaker, choose_bell, cut_plan, name_rings, names, no_plan, open_with, pencil_rings,
   pencilled, planned, readings, save_of,
@@ -19,6 +20,12 @@ fn miss_moves(tab: BrowserTab, mold: Mold, moves: [Move]) {
   var tower = json.try_decode<Tower>(saved) else panic("it's a tower")
   for move in moves { expect tower.apply(tower.bell(mold), move) }
   tab.store(:local, "bells", json.encode(tower), is_heard: false)
+}
+
+// A save that has this bell, and counts one more change than the browser's.
+fn next_save(tab: BrowserTab, bell: Bell) -> Text {
+  tower = tower_in(tab.stored(:local, "bells")) else panic("the bells are saved")
+  save_of(bell).replace(`{"bells"`, "\{\"changes\":{tower.changes + 1},\"bells\"")
 }
 
 test "a yes doesn't hang a bell that another window has cast since" {
@@ -44,7 +51,7 @@ test "a yes doesn't melt the stars that another window has won since" {
 test "a window that still shows a finished bell doesn't hang the one that replaced it" {
   tab = open_with(sample(true_cuts))
   name_rings(tab, [4, 1, 3, 8, 6])
-  tab.store(:local, "bells", save_of(sample([])), is_heard: false)
+  tab.store(:local, "bells", next_save(tab, sample([])), is_heard: false)
   tab.click("Hang the bell")
   expect tab.texts(css(".stars")).is_empty() and readings(tab) == "+52 +43 +47 +62 +51"
 }
@@ -188,9 +195,10 @@ test "an Undo doesn't wipe out a move that the window missed" {
   )
   tab = open_with(sample([4]))
   pencil_rings(tab, [4])
-  tab.store(:local, "bells", save_of(missed), is_heard: false)
+  saved = next_save(tab, missed)
+  tab.store(:local, "bells", saved, is_heard: false)
   tab.click("Undo")
-  expect tab.stored(:local, "bells") == save_of(missed) and tab.is_enabled("Undo") == can_undo
+  expect tab.stored(:local, "bells") == saved and tab.is_enabled("Undo") == can_undo
   expect tab.is_visible("Nothing was done, since another window had changed this bell.")
 }
 
@@ -218,7 +226,7 @@ test "an older window's change ends the undoing too, though it doesn't say when 
   tab = open_with(sample([4]))
   pencil_rings(tab, [4])
   for cuts in [2, 1] {
-    tab.store(:local, "bells", save_of(sample([4], plan: List.filled(cuts, 4))))
+    tab.store(:local, "bells", next_save(tab, sample([4], plan: List.filled(cuts, 4))))
   }
 
   expect pencilled(tab) == "0 0 0 1 0 0 0 0" and tab.is_disabled("Undo")
