@@ -1,0 +1,95 @@
+#!/usr/bin/env node
+// After a crash, only the backup has the latest moves, and its file can't be read.
+import assert from "node:assert/strict";
+import { readdir, rename } from "node:fs/promises";
+import { join } from "node:path";
+import { describe, test } from "node:test";
+import { setTimeout as sleep } from "node:timers/promises";
+import { launch } from "./support/chromium.mjs";
+import { tried } from "./support/samples.mjs";
+import { press, texts, winningPresses } from "./support/steps.mjs";
+
+const older = ["+26 +20 +30 +39 +24", ""];
+const won = ["0 0 0 0 0", "★★★"];
+
+const look = (tab) => tab.run(texts, ".cents", ".stars");
+
+async function crash(browser, profile) {
+  await sleep(3000);
+  await browser.kill();
+  return launch(profile);
+}
+
+// Returns the next browser. Chromium may have had time to write the save, so that's put back.
+async function winAndCrash(profile) {
+  const browser = launch(profile);
+  await (await browser.open(tried)).run(press, ...winningPresses);
+  const next = await crash(browser, profile);
+  await next.tamper(`localStorage.bells = ${JSON.stringify(JSON.stringify(tried.bells))}`);
+  return next;
+}
+
+// Moves the backup's file out of Chromium's reach. Returns a function that puts it back.
+async function hideFile({ folder }) {
+  const entries = await readdir(folder, { recursive: true, withFileTypes: true });
+  const files = entries
+    .filter((entry) => entry.isFile() && entry.parentPath.includes(".indexeddb.blob"))
+    .map((entry) => join(entry.parentPath, entry.name));
+  assert.notEqual(files.length, 0);
+  for (const file of files) await rename(file, `${file}.hidden`);
+  return () => Promise.all(files.map((file) => rename(`${file}.hidden`, file)));
+}
+
+// Runs in the page, before its own script.
+function failFirstRead() {
+  const read = Blob.prototype.arrayBuffer;
+  Blob.prototype.arrayBuffer = async () => {
+    Blob.prototype.arrayBuffer = read;
+    throw new DOMException("The file is locked.", "NotReadableError");
+  };
+}
+
+describe("a backup that can't be read", { concurrency: true }, () => {
+  test("one failed read costs nothing", async () => {
+    const tab = await (await winAndCrash("once")).open(null, failFirstRead);
+    assert.deepEqual(await look(tab), won);
+    await tab.reload();
+    assert.deepEqual(await look(tab), won);
+  });
+
+  test("the stars come back once a read works, after fifteen seconds", async () => {
+    const browser = await winAndCrash("locked");
+    const putBack = await hideFile(browser);
+    const tab = await browser.open();
+    assert.deepEqual(await look(tab), older);
+    await sleep(14_000);
+    assert.deepEqual(await look(tab), older);
+    await putBack();
+    await tab.run(() => until(".stars"));
+    assert.deepEqual(await look(tab), won);
+  });
+
+  test("the stars are there at the next visit, if the page is closed meanwhile", async () => {
+    const browser = await winAndCrash("closed");
+    const putBack = await hideFile(browser);
+    const tab = await browser.open();
+    assert.deepEqual(await look(tab), older);
+    await sleep(10_000);
+    await tab.close();
+    await putBack();
+    assert.deepEqual(await look(await browser.open()), won);
+  });
+
+  test("a file that stays unreadable for thirty seconds makes way for a new one", async () => {
+    const browser = await winAndCrash("damaged");
+    await hideFile(browser);
+    const tab = await browser.open();
+    await sleep(32_000);
+    await tab.run(press, "Cut ring 1");
+
+    // Without the save, the cut can only come from the backup.
+    const next = await crash(browser, "damaged");
+    await next.tamper("localStorage.clear()");
+    assert.deepEqual(await look(await next.open()), ["+26 +4 +30 +36 +24", ""]);
+  });
+});
