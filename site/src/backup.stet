@@ -13,6 +13,10 @@ const file_key = "bells"
 
 pub FileBackup is Backup {
   fn read(self) -> Backup.read {
+    // The page writes over a backup that's missing, so only the browser's own word will do for
+    // that.
+    claim (result is :missing) == (Storage.get_file returned :missing)
+
     match await Storage.get_file(file_key) {
       // A file that can't be read is damaged, and has to make way for a new one.
       :found(file) => :found(await Files.read_text(file) else return :missing)
