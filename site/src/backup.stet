@@ -2,8 +2,9 @@
 // a port, so that tests can make it slow or refuse.
 
 pub port Backup {
-  // After a refusal, the copy may be there all the same.
-  read() within forever -> found(Text) | missing | refused
+  // After a refusal, the copy may be there all the same. One that's unreadable is there, and may
+  // only be locked for a moment.
+  read() within forever -> found(Text) | missing | refused | unreadable
   write(text: Str) keeps within forever -> written | refused
 }
 
@@ -18,8 +19,10 @@ pub FileBackup is Backup {
     claim (result is :missing) == (Storage.get_file returned :missing)
 
     match await Storage.get_file(file_key) {
-      // A file that can't be read is damaged, and has to make way for a new one.
-      :found(file) => :found(await Files.read_text(file) else return :missing)
+      :found(file) => {
+        bytes = await Files.read_bytes(file) else return :unreadable
+        :found(bytes.utf8_lossy())
+      }
       :missing => :missing
       :failed(_) => :refused
     }

@@ -19,6 +19,7 @@ const cutting_time = 450ms
 const backup_tries = 3
 const retry_time = 250ms
 const longest_wait = 10s
+const damaged_after = 30s
 
 const save_key = "bells"
 
@@ -43,6 +44,10 @@ var is_backup_due = true
 
 // How often the save has been lost, or changed by another window.
 var outside_changes = 0
+
+// This adds up the pauses between failed reads of the backup's file. The clock would also count the
+// time that the window slept, when the file may have been fine.
+var unreadable_for = 0s
 
 pub live tower = @saved_tower.value
 pub live bell = @tower.bell(@saved_mold.value)
@@ -81,6 +86,9 @@ fn forget_stale_histories() {
 fn note_outside_change() {
   forget_stale_histories()
   @outside_changes += 1
+
+  // The other window may have written a new file.
+  @unreadable_for = 0s
   if @saved_tower.found is none { @is_backup_read = false }
 }
 
@@ -143,7 +151,7 @@ fn back_up() -> Bool {
   await Backup.write(text) is :written
 }
 
-// Keeps asking until the browser says what the backup holds.
+// Keeps asking until the browser says what the backup holds, or its file counts as damaged.
 fn read_backup() -> Text? {
   var refusals = 0
   loop {
@@ -153,12 +161,15 @@ fn read_backup() -> Text? {
     // If this window slept while it waited, the answer may be out of date.
     @saved_tower.read_again()
     if @outside_changes != changes_before { continue }
+    if answer is not :unreadable { @unreadable_for = 0s }
     if answer is :found(text) { return text }
-    if answer is :missing { return none }
+    if answer is :missing or @unreadable_for >= damaged_after { return none }
 
     refusals += 1
     if refusals == backup_tries { @is_ready = true }
-    await sleep(retry_time * refusals)
+    pause = min(retry_time * refusals, damaged_after - @unreadable_for)
+    if answer is :unreadable { @unreadable_for += pause }
+    await sleep(pause)
   }
 }
 

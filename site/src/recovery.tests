@@ -6,11 +6,11 @@ import ./backup { Backup }
 import ./samples { sample }
 import ./speaker { Speaker }
 import ./tower { Tower, tower_in }
-import ./visits { SilentSpeaker, names, save_of }
+import ./visits { SilentSpeaker, names, no_names, save_of }
 
 with test_tabs, Speaker = SilentSpeaker {}, Backup = FakeDisk {}
 
-type Health = sound | refusing | stalled
+type Health = sound | refusing | unreadable | stalled
 
 shared type FakeDisk { text: Text? = none, health: Health = :sound, has_lost_moves: Bool = false }
 
@@ -19,6 +19,7 @@ FakeDisk is Backup {
     match @health {
       :sound => :found(@text else return :missing)
       :refusing => :refused
+      :unreadable => :unreadable
 
       // From a fake, this means that the call goes on waiting.
       :stalled => :timed_out
@@ -125,6 +126,62 @@ test "a window that couldn't save doesn't put a late backup over another window'
   Backup.health = :sound
   wait(2s)
   expect tab.stored(:local, "bells") == after_naming(none, 5)
+}
+
+// The backup has five moves that a crash took from the save.
+fn open_after_crash(health: Health) -> BrowserTab {
+  Backup.text = after_naming(none, 5)
+  Backup.health = health
+  open_saved()
+}
+
+test "a file is taken if it can be read within thirty seconds of a visit" {
+  tab = open_after_crash(:unreadable)
+  for _ in 0..each(0, 2) {
+    wait(29s)
+    tab.reload()
+  }
+
+  wait(29s)
+  expect names(tab) == no_names
+  Backup.health = :sound
+  wait(1s)
+  expect names(tab) == "5 0 0 0 0" and Backup.write.calls.is_empty()
+}
+
+test "a file counts as damaged after thirty seconds, though moves are made, and is replaced" {
+  tab = open_after_crash(:unreadable)
+  wait(20s)
+  tab.click("Ring 4 lowers the hum by 20")
+  wait(9s)
+  expect Backup.write.calls.is_empty()
+  wait(1s)
+  expect Backup.text == tab.stored(:local, "bells")
+
+  // The next move doesn't wait again, even if the new file is no better.
+  tab.click("Ring 4 lowers the hum by 20")
+  expect Backup.text == tab.stored(:local, "bells") and moves_in(Backup.text) == 2
+}
+
+test "a backup that's only refused or stalled never counts as damaged" {
+  tab = open_after_crash(each<Health>(:refusing, :stalled))
+  wait(1m)
+  Backup.health = :unreadable
+  wait(25s)
+  Backup.health = :sound
+  wait(10s)
+  expect names(tab) == "5 0 0 0 0" and Backup.write.calls.is_empty()
+}
+
+test "another window's new file gets thirty seconds of its own" {
+  tab = open_after_crash(:unreadable)
+  wait(each(29s, 31s))
+  Backup.text = after_naming(none, 7)
+  tab.store(:local, "bells", none)
+  wait(25s)
+  Backup.health = :sound
+  wait(10s)
+  expect names(tab) == "7 0 0 0 0"
 }
 
 test "no bells in the save or its backup are replaced by bells with fewer moves" (visit: Visit) {
