@@ -1,5 +1,5 @@
 #!/usr/bin/env node
-// After a crash, only the backup has the latest moves, and its file can't be read.
+// After a crash, only the backup has the latest moves, and the browser won't give it or read its file.
 import assert from "node:assert/strict";
 import { readdir, rename } from "node:fs/promises";
 import { join } from "node:path";
@@ -9,10 +9,13 @@ import { launch } from "./support/chromium.mjs";
 import { tried } from "./support/samples.mjs";
 import { press, texts, winningPresses } from "./support/steps.mjs";
 
-const older = ["+26 +20 +30 +39 +24", ""];
-const won = ["0 0 0 0 0", "★★★"];
+const notice =
+  "Your saved bells couldn't be checked. These may not be your latest, and moves made now may replace them.";
+const older = ["+26 +20 +30 +39 +24", "", notice];
+const won = ["0 0 0 0 0", "★★★", ""];
 
-const look = (tab) => tab.run(texts, ".cents", ".stars");
+const look = (tab) => tab.run(texts, ".cents", ".stars", ".unchecked p");
+const noticeGoes = (tab) => tab.run(() => until("main:not(:has(.unchecked))"));
 
 async function crash(browser, profile) {
   await sleep(3000);
@@ -84,12 +87,35 @@ describe("a backup that can't be read", { concurrency: true }, () => {
     const browser = await winAndCrash("damaged");
     await hideFile(browser);
     const tab = await browser.open();
-    await sleep(32_000);
+    await sleep(20_000);
+    assert.deepEqual(await look(tab), older);
+    await noticeGoes(tab);
     await tab.run(press, "Cut ring 1");
 
     // Without the save, the cut can only come from the backup.
     const next = await crash(browser, "damaged");
     await next.tamper("localStorage.clear()");
-    assert.deepEqual(await look(await next.open()), ["+26 +4 +30 +36 +24", ""]);
+    assert.deepEqual(await look(await next.open()), ["+26 +4 +30 +36 +24", "", ""]);
+  });
+
+  test("fresh bells come with a notice, until a refused backup is given", async () => {
+    const browser = launch("refused");
+    const first = await browser.open();
+    await first.run(press, "Cut ring 1");
+    await sleep(500);
+    const cut = await look(first);
+    assert.equal(cut[2], "");
+
+    const next = await crash(browser, "refused");
+    await next.tamper("localStorage.clear()");
+    const tab = await next.open(null, () => {
+      indexedDB.open = () => {
+        throw new DOMException("The disk is busy.", "UnknownError");
+      };
+    });
+    assert.equal((await look(tab))[2], notice);
+    await tab.run(() => delete indexedDB.open);
+    await noticeGoes(tab);
+    assert.deepEqual(await look(tab), cut);
   });
 });

@@ -4,7 +4,7 @@ import test_tabs { BrowserTab, css, open_blank_tab, open_tab, wait }
 import ./samples { sample }
 import ./speaker { Speaker }
 import ./tower { Tower }
-import ./visits { SilentSpeaker, cut_rings, readings, save_of }
+import ./visits { SilentSpeaker, cut_rings, has_notice, readings, save_of }
 
 with test_tabs, Speaker = SilentSpeaker {}, Backup = FakeBackup {}
 
@@ -65,6 +65,15 @@ test "the game goes on without a backup that's refused, and doesn't write over i
   expect Backup.write.calls.is_empty()
   wait(4s)
   expect readings(tab) == after_the_cut
+}
+
+test "fresh bells that stand in for a refused backup come with a notice, until it's given" {
+  for _ in 0..4 { Backup.read.answer_next(:refused) }
+  tab = open_after_crash(key: none)
+  wait(1s)
+  expect has_notice(tab) and tab.count(css(".cents")) == 5
+  wait(2s)
+  expect not has_notice(tab) and readings(tab) == after_the_cut
 }
 
 test "the page waits ten seconds for the backup, and takes it if it comes later" {

@@ -81,3 +81,9 @@ pub fn tower_readings(tab: BrowserTab) -> List<Text> {
     readings(tab)
   })
 }
+
+pub fn has_notice(tab: BrowserTab) -> Bool {
+  tab.is_visible(
+    "Your saved bells couldn't be checked. These may not be your latest, and moves made now may replace them."
+  )
+}
