@@ -6,16 +6,22 @@ import ./backup { Backup }
 import ./samples { sample }
 import ./speaker { Speaker }
 import ./tower { Tower, tower_in }
-import ./visits { SilentSpeaker, names, no_names, save_of }
+import ./visits { SilentSpeaker, has_notice, names, no_names, save_of }
 
 with test_tabs, Speaker = SilentSpeaker {}, Backup = FakeDisk {}
 
 type Health = sound | refusing | unreadable | stalled
 
-shared type FakeDisk { text: Text? = none, health: Health = :sound, has_lost_moves: Bool = false }
+shared type FakeDisk {
+  text: Text? = none,
+  health: Health = :sound,
+  has_lost_moves: Bool = false,
+  is_withheld: Bool = false,
+}
 
 FakeDisk is Backup {
-  fn read(self) -> Backup.read {
+  fn read(edit self) -> Backup.read {
+    @is_withheld = @health is :refusing | :unreadable
     match @health {
       :sound => :found(@text else return :missing)
       :refusing => :refused
@@ -184,6 +190,27 @@ test "another window's new file gets thirty seconds of its own" {
   expect names(tab) == "7 0 0 0 0"
 }
 
+test "there's a notice whenever bells are shown and the backup is withheld, and only then" {
+  tab = open_saved()
+  health = Health.all[each(0..Health.all.size)]
+  Backup.health = health
+  steps = each<List<Step>>(
+    [:reload],
+    [:lose_save(false), :reload],
+    [:lose_save(false)],
+    [:lose_save(true)],
+    [:move],
+    [:other_window_moves],
+  )
+  for step in steps { take_step(tab, step, true) }
+  wait(if health == :stalled { 10s } else { 1s })
+  expect tab.count(css(".cents")) == 5 and has_notice(tab) == (health != :sound)
+
+  Backup.health = :sound
+  wait(2s)
+  expect not has_notice(tab)
+}
+
 test "no bells in the save or its backup are replaced by bells with fewer moves" (visit: Visit) {
   set_time_limit(120s)
   tab = open_saved()
@@ -196,6 +223,7 @@ test "no bells in the save or its backup are replaced by bells with fewer moves"
     }
 
     expect not Backup.has_lost_moves
+    if Backup.is_withheld and tab.count(css(".cents")) > 0 { expect has_notice(tab) }
   }
 
   // Once the disk is sound and the window wakes to a lost save, it has the latest bells.
@@ -206,6 +234,7 @@ test "no bells in the save or its backup are replaced by bells with fewer moves"
   wait(1s)
   saved = tab.stored(:local, "bells")
   expect moves_in(saved) >= latest and Backup.text == saved and not Backup.has_lost_moves
+  expect not has_notice(tab)
 
   named = tower_in(saved)?.bell(:wren).guess(:hum)
   expect tab.value("The ring that governs the hum") == "{named.map(ring => ring + 1) else 0}"
