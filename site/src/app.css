@@ -21,6 +21,28 @@ hgroup { flex: 1 1 17rem }
 hgroup p { margin: 0; color: var(--ash) }
 .looking { margin-top: 30vh; color: var(--ash); text-align: center }
 
+/* The notice has room of its own above the header, and stays in sight as the page scrolls. */
+.unchecked {
+  position: sticky;
+  top: 0;
+  z-index: 6;
+  display: flex;
+  flex-wrap: wrap;
+  align-items: center;
+  justify-content: end;
+  gap: 0 0.75rem;
+  margin-bottom: 0.25rem;
+  padding: 0.15rem 0.15rem 0.15rem 0.6rem;
+  border: 1px solid var(--flat);
+  border-radius: 0.5rem;
+  background: #3a1712;
+}
+
+.unchecked p { flex: 1 1 12rem; margin: 0; line-height: 1.25 }
+
+/* This keeps the focus clear of the notice. */
+:global(html):has(.unchecked) { scroll-padding-top: 8rem }
+
 .bench {
   display: grid;
   grid-template-columns: minmax(0, 1fr) minmax(30rem, 1fr);

@@ -63,6 +63,7 @@ claim never uses json.encode except [
 
 view Page() {
   <main class="foundry dark" on.keydown={if foundry.is_ready { keys.press(event) }}>
+    if foundry.shows_notice { <Notice/> }
     <header>
       <hgroup>
         <h1>"Tuning the Fresh Bell"</h1>
@@ -87,6 +88,16 @@ view Page() {
     <dialog.ConfirmDialog/>
     <tooltips.Tooltips/>
   </main>
+}
+
+view Notice() {
+  <div class="unchecked">
+    <p role="alert">
+      "Your saved bells couldn't be checked. These may not be your latest, and moves made now may "
+      "replace them."
+    </p>
+    <button class="small" on.click={foundry.dismiss_notice()}>"Dismiss"</button>
+  </div>
 }
 
 view Tools() {

@@ -52,7 +52,7 @@ test "no window shows or cuts a bell until the backup has been read" {
 test "a backup that's refused twice is still found before any bell is shown" {
   for _ in 0..2 { Backup.read.answer_next(:refused) }
   tab = open_after_crash()
-  always(() => readings(tab) != before_the_cut, () => wait(1s))
+  always(() => readings(tab) != before_the_cut and not has_notice(tab), () => wait(1s))
   expect readings(tab) == after_the_cut
 }
 
@@ -74,6 +74,58 @@ test "fresh bells that stand in for a refused backup come with a notice, until i
   expect has_notice(tab) and tab.count(css(".cents")) == 5
   wait(2s)
   expect not has_notice(tab) and readings(tab) == after_the_cut
+}
+
+test "an ordinary first visit has no notice" {
+  Backup.read.answer_next(:missing)
+  tab = open_blank_tab()
+  always(
+    () => not has_notice(tab),
+    () => {
+      tab.visit("/")
+      wait(11s)
+    },
+  )
+}
+
+test "a dismissed notice stays away, until the backup has been read and is withheld again" {
+  for _ in 0..6 { Backup.read.answer_next(:refused) }
+  tab = open_after_crash()
+  wait(1s)
+  tab.click("Dismiss")
+  always(() => not has_notice(tab), () => wait(5s))
+  expect readings(tab) == after_the_cut
+
+  Backup.read.answer_next(:refused)
+  tab.click("Cut ring 1")
+  expect has_notice(tab)
+}
+
+test "the notice is in sight however the page is scrolled, and hides no control" {
+  set_time_limit(120s)
+  Backup.is_stalled = true
+  tab = open_after_crash()
+  (width, height) = each((1280, 800), (390, 800), (260, 568))
+  tab.resize(width, height)
+  wait(10s)
+  notice = tab.bounding_box(css(".unchecked"))
+  controls = tab.bounding_boxes(css(":is(header, .bench) :is(button, select, [role=button])"))
+  expect not controls.any(control => control.overlaps(notice))
+  if width == 1280 {
+    expect controls.all(control => control.y + control.height <= 800.0)
+  }
+
+  for scroll in [0.0, 2000.0] {
+    tab.scroll_by(css(".console"), 0.0, scroll)
+    box = tab.bounding_box(css(".unchecked"))
+    expect 0.0 <= box.y < 20.0 and box.height < 130.0 and box.x + box.width <= F64(width)
+  }
+
+  tab.focus("Recast")
+  while not tab.is_focused("Hear the hum alone") {
+    tab.press("shift+tab")
+    expect not tab.bounding_box(css(":focus")).overlaps(tab.bounding_box(css(".unchecked")))
+  }
 }
 
 test "the page waits ten seconds for the backup, and takes it if it comes later" {

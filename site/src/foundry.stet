@@ -42,6 +42,11 @@ var is_backup_read = false
 // The save has changed since it was last compared with its backup.
 var is_backup_due = true
 
+// The player is told while the backup is refused or overdue.
+var is_backup_withheld = false
+var is_notice_dismissed = false
+pub live shows_notice = @is_ready and @is_backup_withheld and not @is_notice_dismissed
+
 // How often the save has been lost, or changed by another window.
 var outside_changes = 0
 
@@ -92,14 +97,9 @@ fn note_outside_change() {
   if @saved_tower.found is none { @is_backup_read = false }
 }
 
-task look_for_bells { keep_backup() }
+pub fn dismiss_notice() { @is_notice_dismissed = true }
 
-task stop_waiting {
-  run while not @is_ready
-
-  await sleep(longest_wait)
-  @is_ready = true
-}
+task look_for_bells { check_backup() }
 
 // Bells are the player's once they're shown, so they're saved without waiting for a move, and again
 // if the save is lost.
@@ -122,8 +122,21 @@ task keep_tower {
     _ = Storage.set(:local, older_key, none)
   }
 
+  check_backup()
+}
+
+fn check_backup() {
   @is_backup_due = true
+  limit_wait()
   keep_backup()
+}
+
+action limit_wait() {
+  skip if running
+
+  await sleep(longest_wait)
+  @is_backup_withheld = true
+  @is_ready = true
 }
 
 action keep_backup() {
@@ -142,9 +155,12 @@ action keep_backup() {
 fn back_up() -> Bool {
   kept = await read_backup()
   restore_tower(kept)
+  limit_wait.stop()
   @is_ready = true
   @is_backup_read = true
   @is_backup_due = false
+  @is_backup_withheld = false
+  @is_notice_dismissed = false
 
   text = Storage.get(:local, save_key) else return true
   if @saved_tower.has_failed or text == kept or not may_replace(text, kept) { return true }
@@ -166,6 +182,7 @@ fn read_backup() -> Text? {
     if answer is :missing or @unreadable_for >= damaged_after { return none }
 
     refusals += 1
+    @is_backup_withheld = true
     if refusals == backup_tries { @is_ready = true }
     pause = min(retry_time * refusals, damaged_after - @unreadable_for)
     if answer is :unreadable { @unreadable_for += pause }

@@ -160,9 +160,9 @@ test "a file counts as damaged after thirty seconds, though moves are made, and 
   wait(20s)
   tab.click("Ring 4 lowers the hum by 20")
   wait(9s)
-  expect Backup.write.calls.is_empty()
+  expect Backup.write.calls.is_empty() and has_notice(tab)
   wait(1s)
-  expect Backup.text == tab.stored(:local, "bells")
+  expect Backup.text == tab.stored(:local, "bells") and not has_notice(tab)
 
   // The next move doesn't wait again, even if the new file is no better.
   tab.click("Ring 4 lowers the hum by 20")
