@@ -1,7 +1,9 @@
 import test_tabs { css, wait }
 import ./samples { sample, trial_cuts }
 import ./speaker { Speaker }
-import ./visits { SilentSpeaker, no_plan, open_with, pencilled, readings }
+import ./visits {
+  SilentSpeaker, name_rings, names, no_plan, open_with, pencilled, planned, readings,
+}
 
 with test_tabs, Speaker = SilentSpeaker {}
 
@@ -64,4 +66,24 @@ test "no cut is taken while copying, reading the rules or after hanging" {
   tab.press("c")
   wait(1s)
   expect readings(tab) == "+52 +43 +47 +62 +51"
+}
+
+const hum_list = "The ring that governs the hum"
+
+test "after a pick in a tone's list, the keys cut, pencil and undo, and leave the name" {
+  tab = open_with(sample(trial_cuts))
+  if each(true, false) {
+    name_rings(tab, [4])
+  } else {
+    tab.press_in("Ring 8 lowers the nominal by 0", "tab")
+    for _ in 0..4 { tab.press("down") }
+  }
+
+  expect tab.is_focused(hum_list)
+  for key in ["3", "c"] { tab.press(key) }
+  expect names(tab) == "4 0 0 0 0" and readings(tab) == "+26 +20 +16 +39 +23"
+  tab.press("p")
+  expect planned(tab) == "+26 +20 +2 +39 +22"
+  tab.press("u")
+  expect pencilled(tab) == no_plan and names(tab) == "4 0 0 0 0"
 }
