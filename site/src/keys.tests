@@ -87,3 +87,38 @@ test "after a pick in a tone's list, the keys cut, pencil and undo, and leave th
   tab.press("u")
   expect pencilled(tab) == no_plan and names(tab) == "4 0 0 0 0"
 }
+
+// All that the keys do from this control: the chosen ring, the bell and the count of sounds after
+// each. Each key is held until it repeats.
+fn effects_of_keys(control: Str) -> List<Text> {
+  tab = open_with(sample(trial_cuts))
+  name_rings(tab, [4, 1])
+  tab.focus(control)
+  earlier = Speaker.play.calls.size
+  effects = "1 2 4 5 6 7 8 3 p p p r u u c s t".words().list().map(key => {
+    tab.key_down(key)
+    tab.key_repeat(key)
+    tab.key_up(key)
+    if key == "c" { wait(1s) }
+    expect names(tab) == "4 1 0 0 0"
+    shown = tab.texts(css(".controls .main, .cents, .pencilled")).join(" ")
+    "{key}: {shown}, {Speaker.play.calls.size - earlier} sounds"
+  })
+
+  tab.close()
+  effects
+}
+
+test "every key does the same from each kind of control on the bench, and changes no name" {
+  set_time_limit(120s)
+  control = each(
+    hum_list,
+    "The ring that governs the nominal",
+    "Ring 1 lowers the quint by 3",
+    "Choose ring 2",
+    "Recast",
+  )
+  expected = effects_of_keys("Strike")
+  expect expected.last() == "t: Cut ring 3 +26 +20 +16 +39 +23 0 0 1 0 0 0 0 0, 3 sounds"
+  expect effects_of_keys(control) == expected
+}
