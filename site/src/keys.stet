@@ -23,14 +23,13 @@ const tool_keys: List<Command<Order>> = [
 var listener = shortcuts.Listener()
 
 pub fn press(event: KeyEvent) {
+  // The only fields are the tones' lists, which would take a digit as a name. The listener keeps
+  // these keys from one that's closed, and the browser gives one that's open all of its keys.
+  order =
+    @listener.press(KeyEvent { ..event, in_text_field: false }, ring_keys + tool_keys) else return
+
   // A key that's held down mustn't grind a ring away.
   if event.repeat { return }
-
-  // The listener leaves a tone's list all its keys, but U picks nothing there, and a slip in a list
-  // is just when it's wanted.
-  if event.in_text_field and shortcuts.keys_of(event) == "u" { foundry.undo() }
-
-  order = @listener.press(event, ring_keys + tool_keys) else return
   match order {
     :choose(ring) => foundry.choose_ring(ring)
     :cut => foundry.cut(foundry.chosen_ring)

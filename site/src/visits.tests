@@ -25,8 +25,8 @@ pub fn save_of(bell: Bell) -> Text {
 // Opens the page with this bell on the lathe.
 pub fn open_with(bell: Bell) -> BrowserTab {
   tab = open_tab("/")
-  tab.store(:local, "bells", save_of(bell))
   tab.store_file("bells", none)
+  tab.store(:local, "bells", save_of(bell))
   tab.store(:local, "mold", json.encode(bell.mold))
   tab.reload()
   tab

@@ -137,7 +137,7 @@ export function launch(profile) {
     const close = () =>
       Promise.all([next("Target.detachedFromTarget"), send("Target.closeTarget", { targetId })]);
 
-    return { run, evaluate, reload: () => visit(path), putToSleep, close };
+    return { run, evaluate, tell, reload: () => visit(path), putToSleep, close };
   }
 
   // Runs a script beside the site's storage, without opening the game.
