@@ -22,7 +22,7 @@ async function resize(tab, width, textSize, isPhone) {
   assert.equal(rootSize, `${textSize}px`);
 }
 
-// Runs in the page, and says what's wrong with anything that belongs to a tone.
+// Runs in the page, and says what's wrong with any of the desk's figures.
 function faults() {
   const found = [];
   const all = (selector) =>
@@ -66,6 +66,9 @@ function faults() {
 
   const page = document.documentElement;
   if (page.scrollWidth > page.clientWidth) found.push("the page scrolls sideways");
+  for (const count of all(".ring b, .depth, .spare, .pencilled")) {
+    if (!isWithin(inkOf(count), boxOf(count.closest("td")))) found.push(`${count.textContent} isn't whole`);
+  }
   for (const { heads, kinds } of panels) {
     const columns = all(heads).map((head) => middle(boxOf(head)));
     const placed = [];
@@ -81,9 +84,10 @@ function faults() {
         const column = siblings.indexOf(cell) - (siblings.length - 5);
 
         if (parseFloat(style.fontSize) < leastSize - 0.01) found.push(`${name} is too small`);
-        if (Math.abs(middle(box) - columns[column]) >= (columns[1] - columns[0]) / 2) {
-          found.push(`${name} isn't under its tone`);
-        }
+
+        // The next cut's figure may stand beside its gauge, and the rest are centered.
+        const leeway = element.matches("small") ? (columns[1] - columns[0]) / 2 : 3;
+        if (Math.abs(middle(box) - columns[column]) > leeway) found.push(`${name} isn't under its tone`);
 
         let isWhole = isWithin(box, { left: 0, right: page.clientWidth });
         for (let outer = element; outer !== document.body; outer = outer.parentElement) {

@@ -31,14 +31,14 @@ hgroup p { margin: 0; color: var(--ash) }
   align-items: center;
   justify-content: end;
   gap: 0 0.75rem;
-  margin-bottom: 0.25rem;
-  padding: 0.15rem 0.15rem 0.15rem 0.6rem;
+  margin-bottom: 0.15rem;
+  padding: 0.1rem 0.1rem 0.1rem 0.6rem;
   border: 1px solid var(--flat);
   border-radius: 0.5rem;
   background: #3a1712;
 }
 
-.unchecked p { flex: 1 1 12rem; margin: 0; line-height: 1.25 }
+.unchecked p { flex: 1 1 12rem; margin: 0; font-size: 0.875rem; line-height: 1.25 }
 
 /* This keeps the focus clear of the notice. */
 :global(html):has(.unchecked) { scroll-padding-top: 8rem }

@@ -30,3 +30,13 @@ footer {
 @media (max-width: 32rem) {
   .desk { --margin: 4.9rem }
 }
+
+/* The five columns need the whole window, so what was in the margin goes above them. */
+@media (max-width: 24rem) {
+  .desk {
+    margin-inline: -0.75rem;
+    padding-inline: 0.25rem;
+    border-inline: 0;
+    border-radius: 0;
+  }
+}

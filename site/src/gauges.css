@@ -25,7 +25,9 @@
 .goal::before { height: 0.6rem; background: #8fdca455 }
 
 .gauge {
+  container-type: inline-size;
   display: grid;
+  grid-template-columns: 100%;
   justify-items: center;
   font-variant-numeric: tabular-nums;
   line-height: 1.2;
@@ -37,6 +39,7 @@
   gap: 0.25rem;
   min-height: 1.5rem;
   color: var(--tone);
+  font-size: 0.875rem;
   font-weight: 600;
 }
 
@@ -132,6 +135,28 @@
   .track { height: 6.5rem }
 }
 
-@media (max-width: 23rem) {
-  .gauge .planned::before { display: none }
+/* In a narrow column, the next cut's figure goes on its own track, and not beside the next one. */
+@container (max-width: 4.5rem) {
+  .tone { font-size: 0.8rem }
+  .track { width: 2rem; margin-bottom: 0.9rem }
+
+  .forecast small {
+    z-index: 1;
+    top: 0;
+    left: 50%;
+    translate: -50%;
+    border-radius: 0.2rem;
+    background: #0d0a08;
+    line-height: 1.15;
+  }
+}
+
+@media (max-width: 24rem) {
+  .gauges { grid-template-columns: repeat(5, minmax(0, 1fr)) }
+  .legend { grid-column: 1 / -1; padding: 0 0.3rem 0.5rem }
+  .legend, .legend ul { display: flex; flex-flow: wrap; align-items: baseline; gap: 0 0.75rem }
+  .tone { font-size: 0.75rem }
+  .cents { letter-spacing: -0.04em }
+  .readout { width: auto; margin-inline: -0.5rem }
+  .planned::before { width: 0.35rem; margin-right: 0.1rem }
 }

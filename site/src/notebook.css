@@ -82,7 +82,7 @@ hgroup p { margin: 0; color: var(--ash); font-size: 0.78rem }
 
 .figure {
   display: inline-block;
-  width: 3rem;
+  width: min(3rem, 100% - 4px);
   min-height: 0;
   border: 2px solid transparent;
   border-radius: 52% 44% 55% 46%;
@@ -115,5 +115,34 @@ hgroup p { margin: 0; color: var(--ash); font-size: 0.78rem }
   font-weight: 600;
 }
 
-.answer { color: var(--flat); font-size: 0.85rem; line-height: 2rem; white-space: nowrap }
+.answer {
+  align-content: center;
+  min-height: 2rem;
+  padding-inline: 2px;
+  color: var(--flat);
+  font-size: 0.85rem;
+  line-height: 1.15;
+  text-align: center;
+}
+
 .answer.right { color: var(--sweet) }
+
+/* Each ring and its pencil have a line of their own, above the ring's five figures. */
+@media (max-width: 24rem) {
+  hgroup { padding-inline: 0.3rem }
+  .pages { margin-inline: 0; padding-inline: 0 }
+  .pages :global(:is(table, thead, tbody)) { display: block }
+  .pages :global(tr), .guesses { display: grid; grid-template-columns: repeat(5, minmax(0, 1fr)) }
+  .pages :global(:is(th, td)) { height: auto; padding-bottom: 0.2rem }
+  .pages :global(:is(th, td):first-child), .guesses > span { grid-column: 1 / -1; width: auto }
+  .pages :global(td:first-child) { border: 0 }
+  .pages :global(th:first-child) { order: 1 }
+  .pages :global(th:not(:first-child)) { border: 0 }
+  .guesses { row-gap: 0.3rem }
+
+  /* This moves the list's arrow nearer its edge. */
+  .guesses select {
+    padding-inline: 0.5rem 1rem;
+    background-position: calc(100% - 9.5px) 50%, calc(100% - 5px) 50%;
+  }
+}
