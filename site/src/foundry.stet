@@ -192,11 +192,10 @@ fn read_backup() -> Text? {
 
 fn restore_tower(kept: Str?) {
   backup = tower_in(kept) else return
+  if not @tower.yields_to(backup) { return }
 
-  // A tie goes to the backup only while the save may be a stand-in.
-  if not @tower.yields_to(backup) or (@is_backup_read and backup.changes == @tower.changes) {
-    return
-  }
+  // Bells that aren't standing in for lost ones win a tie, and go on alone if they can't be saved.
+  if @is_backup_read and (backup.changes == @tower.changes or @saved_tower.has_failed) { return }
 
   // A window that couldn't save hasn't heard of what other windows have saved since.
   if not may_replace(kept, Storage.get(:local, save_key)) { return }

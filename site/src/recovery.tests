@@ -134,6 +134,18 @@ test "a window that couldn't save doesn't put a late backup over another window'
   expect tab.stored(:local, "bells") == after_naming(none, 5)
 }
 
+test "a window that couldn't save stays on its own, though another has backed up more moves" {
+  tab = open_saved()
+  tab.set_storage_full(true)
+  tab.click("Ring 4 lowers the hum by 20")
+  tab.set_storage_full(false)
+  later = after_naming(none, 5)
+  Backup.text = later
+  tab.store(:local, "bells", later)
+  tab.click("Ring 4 lowers the prime by 4")
+  expect names(tab) == "4 4 0 0 0" and tab.stored(:local, "bells") == later and Backup.text == later
+}
+
 // The backup has five moves that a crash took from the save.
 fn open_after_crash(health: Health) -> BrowserTab {
   Backup.text = after_naming(none, 5)
