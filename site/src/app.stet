@@ -39,7 +39,7 @@ claim before foundry.apply(seen, move) {
 // Nothing gets round that yes by making new bells, other than the five that the page opens with.
 claim never uses Bell.new except [Tower.recast, foundry.shown_tower]
 
-// No backup is written until it has been read, and then not with fewer moves than it had.
+// No backup is written until it has been read, and then not with fewer moves than were found in it.
 claim before Backup.write(text) {
   any foundry.read_backup() returned kept { may_replace(text, kept) }
 }
