@@ -2,7 +2,9 @@ import json
 import test_tabs { BrowserTab, css, open_blank_tab, open_tab }
 import ./samples { sample, trial_cuts }
 import ./speaker { Speaker }
-import ./visits { SilentSpeaker, cut_rings, open_with, readings, tower_readings }
+import ./visits {
+  SilentSpeaker, cut_rings, has_notice, open_with, readings, sounds, tower_readings,
+}
 
 with test_tabs, Speaker = SilentSpeaker {}
 
@@ -63,6 +65,16 @@ test "the bells that replace a damaged save are kept, and so is its text" {
   tab.reload()
   expect tower_readings(tab) == shown
   expect tab.stored(:local, "bells.unread") == "nonsense"
+}
+
+test "a damaged choice of bell and a damaged Mute cost nothing else" {
+  tab = open_with(sample(trial_cuts))
+  for key in ["mold", "muted"] { tab.store(:local, key, "nonsense", is_heard: false) }
+  tab.reload()
+  expect tab.texts(css("[aria-selected=true] .name")) == ["Wren"]
+  expect readings(tab) == "+26 +20 +30 +39 +24" and not has_notice(tab)
+  tab.click("Strike")
+  expect sounds() == "0 rasps, 1 stroke"
 }
 
 test "an open window keeps its bells and their cuts when the save is lost" {

@@ -1,7 +1,7 @@
 import test_tabs { css, wait }
-import ./samples { sample }
+import ./samples { sample, trial_cuts }
 import ./speaker { Speaker }
-import ./visits { SilentSpeaker, cut_rings, open_with, readings }
+import ./visits { SilentSpeaker, cut_plan, cut_rings, open_with, pencil_rings, readings }
 
 with test_tabs, Speaker = SilentSpeaker {}
 
@@ -12,6 +12,21 @@ test "the gauges show each tone, and how far the last cut moved it" {
   expect readings(tab) == "+32 +39 +47 +62 +51"
   expect tab.texts(css(".moved")) == ["fell 20", "fell 4", "", "", ""]
   cut_rings(tab, [8])
+  expect tab.texts(css(".moved")) == ["fell 3", "", "", "fell 18", ""]
+}
+
+test "the gauges give the fall of a plan or of a cut, whichever was later, after a reload too" {
+  tab = open_with(sample(trial_cuts))
+  cut_rings(tab, [2])
+  pencil_rings(tab, [3, 3])
+  cut_plan(tab)
+  tab.reload()
+  expect readings(tab) == "+24 +20 +2 +39 +18"
+  expect tab.texts(css(".moved")) == ["", "", "fell 28", "", "fell 2"]
+
+  cut_rings(tab, [8])
+  tab.reload()
+  expect readings(tab) == "+21 +20 +2 +21 +18"
   expect tab.texts(css(".moved")) == ["fell 3", "", "", "fell 18", ""]
 }
 

@@ -2,7 +2,7 @@ import test_tabs { css, wait }
 import ./samples { sample, trial_cuts }
 import ./speaker { Speaker }
 import ./visits {
-  SilentSpeaker, name_rings, names, no_plan, open_with, pencilled, planned, readings,
+  SilentSpeaker, name_rings, names, no_plan, open_with, pencilled, planned, readings, sounds,
 }
 
 with test_tabs, Speaker = SilentSpeaker {}
@@ -51,6 +51,14 @@ test "holding the key takes one cut" {
   wait(1s)
   tab.key_repeat(held)
   expect readings(tab) == "+52 +27 +47 +59 +51"
+}
+
+test "while the lathe turns, another ring can be cut, but not the same one again" {
+  tab = open_with(sample(trial_cuts))
+  for key in ["1", "c", "3", "c", "c"] { tab.press(key) }
+  wait(1s)
+  expect readings(tab) == "+26 +4 +16 +36 +23" and sounds() == "2 rasps, 2 strokes"
+  expect tab.texts(css(".moved")) == ["", "", "fell 14", "", "fell 1"]
 }
 
 test "no cut is taken while copying, reading the rules or after hanging" {

@@ -206,3 +206,25 @@ test "the founder's words don't hide a warning about another ring" {
   tab.click("Choose ring 4")
   expect says(tab, "Another cut from ring 4 would take the hum flat")
 }
+
+test "a lone warning gives way to the founder's words, and those go once a ring is named" {
+  tab = open_with(sample(trial_cuts))
+  cut_rings(tab, [1, 3, 3, 4, 6, 8])
+  tab.click("Choose ring 4")
+  expect readings(tab) == "+3 0 0 +18 0"
+  expect says_only(tab, "Careful! Another cut from ring 4 would take the hum flat for good.")
+
+  tab.click("Ask the founder")
+  expect says_only(
+    tab,
+    "The founder listens. “There's a sweet chord in it yet. Take a cut from ring 8.”",
+  )
+
+  name_rings(tab, [4])
+  expect says(tab, "Now bring every tone down into the green.") and not says(tab, "The founder")
+  expect tab.is_visible("Cut ring 8")
+
+  name_rings(tab, [4, 1, 3, 8])
+  tab.click("Hang the bell")
+  expect tab.has_text(css("dialog"), "It has 1 tone out of tune and 1 ring unnamed.")
+}

@@ -1,12 +1,14 @@
 // A window that sleeps through other windows' moves, beside a save that's lost and a disk that
 // fails.
 import json
-import test_tabs { BrowserTab, css, open_blank_tab, wait }
+import test_tabs { BrowserTab, css, open_blank_tab, open_tab, wait }
 import ./backup { Backup }
-import ./samples { sample }
+import ./samples { sample, trial_cuts }
 import ./speaker { Speaker }
 import ./tower { Tower, tower_in }
-import ./visits { SilentSpeaker, has_notice, names, no_names, save_of }
+import ./visits {
+  SilentSpeaker, cut_rings, has_notice, names, no_names, open_with, readings, save_of,
+}
 
 with test_tabs, Speaker = SilentSpeaker {}, Backup = FakeDisk {}
 
@@ -15,6 +17,7 @@ type Health = sound | refusing | unreadable | stalled
 shared type FakeDisk {
   text: Text? = none,
   health: Health = :sound,
+  refuses_writes: Bool = false,
   has_lost_moves: Bool = false,
   is_withheld: Bool = false,
 }
@@ -33,6 +36,7 @@ FakeDisk is Backup {
   }
 
   fn write(edit self, text: Str) -> Backup.write {
+    if @refuses_writes { return :refused }
     if moves_in(text) < moves_in(@text) { @has_lost_moves = true }
     @text = text
     :written
@@ -221,6 +225,45 @@ test "there's a notice whenever bells are shown and the backup is withheld, and 
   Backup.health = :sound
   wait(2s)
   expect not has_notice(tab)
+}
+
+test "a write that's always refused is tried three times, and the next move is backed up" {
+  tab = open_with(sample(trial_cuts))
+  earlier = Backup.write.calls.size
+  Backup.refuses_writes = true
+  always(
+    () => not has_notice(tab),
+    () => {
+      cut_rings(tab, [1])
+      wait(1m)
+    },
+  )
+  expect Backup.write.calls.size == earlier + 3 and readings(tab) == "+26 +4 +30 +36 +24"
+
+  Backup.refuses_writes = false
+  cut_rings(tab, [3])
+  wait(2s)
+  tab.close()
+  next = open_blank_tab()
+  next.store(:local, "bells", none)
+  next.visit("/")
+  expect readings(next) == "+26 +4 +16 +36 +23"
+}
+
+test "a notice is dismissed in one window alone, and comes back at a reload" {
+  first = open_with(sample(trial_cuts))
+  Backup.health = :refusing
+  first.reload()
+  second = open_tab("/")
+  wait(1s)
+  first.click("Dismiss")
+  cut_rings(first, [1])
+  expect not has_notice(first)
+  expect has_notice(second) and readings(second) == "+26 +4 +30 +36 +24"
+
+  first.reload()
+  wait(1s)
+  expect has_notice(first)
 }
 
 test "no bells in the save or its backup are replaced by bells with fewer moves" (visit: Visit) {

@@ -2,7 +2,8 @@ import test_tabs { BrowserTab, css, open_tab, wait }
 import ./samples { good_plan, nearly_there, sample, trial_cuts, true_cuts }
 import ./speaker { Speaker }
 import ./visits {
-  SilentSpeaker, choose_bell, cut_rings, name_rings, no_plan, open_with, pencilled, readings,
+  SilentSpeaker, choose_bell, chosen_ring, cut_rings, name_rings, names, no_names, no_plan,
+  open_with, pencilled, readings, sounds,
 }
 
 with test_tabs, Speaker = SilentSpeaker {}
@@ -100,6 +101,54 @@ test "recasting asks first, and gives a different bell rather than the old one u
   tab.click("Recast")
   tab.click("Melt it down")
   expect readings(tab) != second
+}
+
+test "a no leaves the chosen ring, and another bell or a recast starts at ring 1" {
+  tab = open_with(sample(trial_cuts))
+  for label in ["Choose ring 5", "Hang the bell", "Keep working", "Recast", "Keep it"] {
+    tab.click(label)
+  }
+
+  wait(1s)
+  expect chosen_ring(tab) == "5" and sounds() == "0 rasps, 0 strokes"
+  for name in ["Robin", "Wren"] { choose_bell(tab, name) }
+  expect chosen_ring(tab) == "1"
+
+  for label in ["Choose ring 5", "Recast", "Melt it down"] { tab.click(label) }
+  wait(1s)
+  expect chosen_ring(tab) == "1" and sounds() == "0 rasps, 1 stroke"
+}
+
+test "hanging or recasting a bell stops the lathe, and goes back to ring 1" {
+  tab = open_with(sample(trial_cuts))
+  for key in ["5", "c"] { tab.press(key) }
+  for label in each(["Hang the bell", "Hang it anyway"], ["Recast", "Melt it down"]) {
+    tab.click(label)
+  }
+
+  wait(1s)
+  expect chosen_ring(tab) == "1" and sounds() == "1 rasp, 1 stroke"
+}
+
+test "a hung bell can only be listened to, and recasting it takes its stars, cuts and names" {
+  tab = open_with(sample(trial_cuts))
+  cut_rings(tab, good_plan)
+  name_rings(tab, [4, 1, 3, 8, 6])
+  tab.click("Hang the bell")
+  saved = tab.stored(:local, "bells")
+  expect tab.texts(css(".stars")) == ["★★★"] and sounds() == "7 rasps, 8 strokes"
+
+  for key in ["3", "c", "p", "r", "u"] { tab.press(key) }
+  wait(1s)
+  expect tab.stored(:local, "bells") == saved and sounds() == "7 rasps, 8 strokes"
+  tab.press("s")
+  expect sounds() == "7 rasps, 9 strokes"
+  tab.press("t")
+  expect sounds() == "7 rasps, 10 strokes"
+
+  for label in ["Recast", "Melt it down"] { tab.click(label) }
+  tab.reload()
+  expect tab.count(css(".stars, .shaved")) == 0 and names(tab) == no_names
 }
 
 test "a yes doesn't melt a bell that another window has put on the lathe since" {

@@ -16,6 +16,12 @@ pub SilentSpeaker is Speaker {
   fn hush(self) {}
 }
 
+// All that the speaker has been asked for so far.
+pub fn sounds() -> Text {
+  rasps = Speaker.scrape.calls.size.with_noun("rasp", "rasps")
+  "{rasps}, {Speaker.play.calls.size.with_noun("stroke", "strokes")}"
+}
+
 // A saved tower that has this bell. Its other bells are uncut samples.
 pub fn save_of(bell: Bell) -> Text {
   bells = Mold.all.map(mold => if mold == bell.mold { bell } else { sample([], mold: mold) })
@@ -68,6 +74,8 @@ pub fn names(tab: BrowserTab) -> Text {
 pub const no_names = "0 0 0 0 0"
 
 pub fn choose_bell(tab: BrowserTab, name: Str) { tab.click(css(".name", text: name)) }
+
+pub fn chosen_ring(tab: BrowserTab) -> Text { tab.texts(css(".ring[aria-pressed=true] b")).join(" ") }
 
 pub fn readings(tab: BrowserTab) -> Text { tab.texts(css(".cents")).join(" ") }
 
