@@ -9,6 +9,10 @@ import ./bell { Bell }
 import ./casting { Casting }
 import ./desk { Desk }
 import ./foundry
+import ./save
+import ./keeper
+import ./moves
+import ./questions
 import ./help { Help }
 import ./keys
 import ./lathe { Lathe }
@@ -21,33 +25,34 @@ with Speaker = WebSpeaker {}, Backup = FileBackup {}
 
 // No bell is melted down unless the player has said yes about that very bell.
 claim before Tower.recast(_, seen, _) {
-  foundry.agrees_to_melt(seen) returned true and dialog.confirm returned true
+  questions.agrees_to_melt(seen) returned true and dialog.confirm returned true
 }
 
 // Nor is one hung, unless it's sweet, has all five names and has no plan.
-claim before foundry.apply(seen, move) {
+claim before moves.apply(seen, move) {
   move != :hang
     or (Bell.is_finished(seen) returned true and Bell.has_plan(seen) returned false)
-    or (foundry.agrees_to_hang(seen) returned true and dialog.confirm returned true)
+    or (questions.agrees_to_hang(seen) returned true and dialog.confirm returned true)
 }
 
 // Nor is a plan cut without a yes about that very bell, of which the plan is a part.
-claim before foundry.apply(seen, move) {
-  move != :cut_plan or (foundry.agrees_to_cut(seen) returned true and dialog.confirm returned true)
+claim before moves.apply(seen, move) {
+  move != :cut_plan
+    or (questions.agrees_to_cut(seen) returned true and dialog.confirm returned true)
 }
 
 // Nothing gets round that yes by making new bells, other than the five that the page opens with.
-claim never uses Bell.new except [Tower.recast, foundry.shown_tower]
+claim never uses Bell.new except [Tower.recast, save.stand_in]
 
 // No backup is written until it has been read, and then not with fewer moves than were found in it.
 claim before Backup.write(text) {
-  any foundry.read_backup() returned kept { may_replace(text, kept) }
+  any keeper.read_backup() returned kept { may_replace(text, kept) }
 }
 
 // Nothing peeks at a bell by cutting or hanging a copy of it, but the founder when she's asked.
-claim never uses Bell.cut except [foundry.apply, foundry.ask_founder]
-claim never uses Bell.cut_plan except [foundry.apply]
-claim never uses Bell.hang except [foundry.apply]
+claim never uses Bell.cut except [moves.apply, foundry.ask_founder]
+claim never uses Bell.cut_plan except [moves.apply]
+claim never uses Bell.hang except [moves.apply]
 
 // A casting is only asked about by way of the methods that secrets.stet covers.
 claim never uses Casting.governor except [Bell.answer]
@@ -55,26 +60,26 @@ claim never uses Casting.drop except [Bell.measured, Bell.cents, Bell.fresh_cent
 
 // A bell's JSON has its whole casting, so only the saves may write any.
 claim never uses json.encode except [
-  foundry.saved_tower,
-  foundry.older_save,
+  save.slot,
+  save.older_slot,
   foundry.saved_mold,
   sound.saved_mute,
 ]
 
 view Page() {
-  <main class="foundry dark" on.keydown={if foundry.is_ready { keys.press(event) }}>
-    if foundry.shows_notice { <Notice/> }
+  <main class="foundry dark" on.keydown={if keeper.is_ready { keys.press(event) }}>
+    if keeper.shows_notice { <Notice/> }
     <header>
       <hgroup>
         <h1>"Tuning the Fresh Bell"</h1>
         <p>"Five tones, eight rings, and no way to put the metal back."</p>
       </hgroup>
-      if foundry.is_ready {
+      if keeper.is_ready {
         <Beam/>
         <Tools/>
       }
     </header>
-    if foundry.is_ready {
+    if keeper.is_ready {
       <tabs.Panel id="bells">
         <div class="bench">
           <Lathe bell={foundry.bell}/>
@@ -96,7 +101,7 @@ view Notice() {
       "Your saved bells couldn't be checked. These may not be your latest, and moves made now may "
       "replace them."
     </p>
-    <button class="small" on.click={foundry.dismiss_notice()}>"Dismiss"</button>
+    <button class="small" on.click={keeper.dismiss_notice()}>"Dismiss"</button>
   </div>
 }
 

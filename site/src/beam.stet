@@ -4,6 +4,7 @@ import widgets/tabs
 import ./bell { Bell }
 import ./chime
 import ./foundry
+import ./save
 import ./molds { Mold }
 import ./shapes
 import ./verdict { judge }
@@ -17,7 +18,7 @@ pub view Beam() {
       selected={foundry.bell.mold}
       on.select={foundry.choose_bell(value)}
     >
-      view label(mold) { <SmallBell bell={foundry.tower.bell(mold)}/> }
+      view label(mold) { <SmallBell bell={save.tower.bell(mold)}/> }
     </tabs.Tabs>
   </div>
 }

@@ -1,5 +1,5 @@
 // The Westminster chime, rung on the tower's five bells just as the player has left them.
-import ./foundry
+import ./save
 import ./molds { Mold }
 import ./score
 import ./sound
@@ -20,7 +20,7 @@ pub var strokes = Map<Mold, Int>()
 
 fn ring_bell(mold: Mold) {
   @strokes.get_or_insert(mold, 0) += 1
-  sound.play(score.struck(foundry.tower.bell(mold)))
+  sound.play(score.struck(save.tower.bell(mold)))
 }
 
 pub action ring() {

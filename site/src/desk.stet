@@ -2,6 +2,8 @@
 import icons { Icon }
 import ./bell { Bell }
 import ./foundry
+import ./undo
+import ./questions
 import ./gauges { Gauges }
 import ./notebook { Notebook }
 
@@ -10,10 +12,10 @@ pub view Desk(bell: Bell) {
     <Gauges bell={bell}/>
     <Notebook bell={bell}/>
     <footer>
-      <button class="ghost" disabled={not foundry.can_undo} on.click={foundry.undo()}>
+      <button class="ghost" disabled={not undo.is_possible} on.click={undo.take_back()}>
         <Icon class="wide-only" name={icons.undo_2}/>"Undo"
       </button>
-      <button class="ghost" on.click={foundry.recast()}>
+      <button class="ghost" on.click={questions.recast()}>
         <Icon class="wide-only" name={icons.flame}/>"Recast"
       </button>
       if not bell.is_hung {
@@ -23,7 +25,7 @@ pub view Desk(bell: Bell) {
         <button
           class="end"
           class.primary={bell.is_finished() and not foundry.is_cut_advised}
-          on.click={foundry.hang()}
+          on.click={questions.hang()}
         >
           <Icon class="wide-only" name={icons.bell}/>
           "Hang the bell"

@@ -2,6 +2,8 @@
 import widgets/shortcuts { Command }
 import ./casting { Ring, ring_count }
 import ./foundry
+import ./undo
+import ./moves
 
 type Order = choose(Ring) | cut | pencil | rub_out | undo | strike | hear_in_tune
 
@@ -33,9 +35,9 @@ pub fn press(event: KeyEvent) {
   match order {
     :choose(ring) => foundry.choose_ring(ring)
     :cut => foundry.cut(foundry.chosen_ring)
-    :pencil => foundry.pencil(foundry.chosen_ring)
-    :rub_out => foundry.rub_out(foundry.chosen_ring)
-    :undo => foundry.undo()
+    :pencil => moves.pencil(foundry.chosen_ring)
+    :rub_out => moves.rub_out(foundry.chosen_ring)
+    :undo => undo.take_back()
     :strike => foundry.strike()
     :hear_in_tune => foundry.hear_in_tune()
   }

@@ -3,6 +3,8 @@ import icons { Icon }
 import ./bell { Bell }
 import ./casting { Ring }
 import ./foundry
+import ./save
+import ./moves
 import ./gauges { Readout }
 import ./picture { Picture }
 import ./result { Finale, Result }
@@ -30,7 +32,7 @@ view Controls(bell: Bell) {
     <button on.click={foundry.hear_in_tune()}><Icon name={icons.ear}/>"Hear it in tune"</button>
 
     // This is far from where Cut will appear, so that a double click can't cut the next bell.
-    if bell.is_hung and foundry.tower.next_to_tune() is some(next) {
+    if bell.is_hung and save.tower.next_to_tune() is some(next) {
       <button class="main primary" on.click={foundry.choose_bell(next)}>
         "On to {next.label}"
       </button>
@@ -40,12 +42,12 @@ view Controls(bell: Bell) {
 
 view Remarks(bell: Bell) {
   <div class="remarks" role="status">
-    if foundry.is_overtaken {
+    if moves.is_overtaken {
       <p class="overtaken">"Nothing was done, since another window had changed this bell."</p>
     }
     if judge(bell) is some(verdict) {
       <Result name={bell.mold.label} verdict={verdict}/>
-      if foundry.tower.next_to_tune() is none { <Finale bells={foundry.tower.bells}/> }
+      if save.tower.next_to_tune() is none { <Finale bells={save.tower.bells}/> }
     } else {
       <p>{wording.remarks(bell, foundry.chosen_ring, foundry.advice)}</p>
     }

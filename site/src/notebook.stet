@@ -6,6 +6,7 @@ import ./bell { Bell }
 import ./casting { Ring, ring_count }
 import ./dial { signed }
 import ./foundry
+import ./moves
 import ./tones { Tone }
 
 data Line { ring: Ring }
@@ -74,7 +75,7 @@ view Pencil(bell: Bell, ring: Ring) {
       class="plain"
       aria-label="Rub out a cut from ring {ring + 1}"
       disabled={cuts == 0}
-      on.click={foundry.rub_out(ring)}
+      on.click={moves.rub_out(ring)}
     >
       <Icon name={icons.eraser}/>
     </button>
@@ -83,7 +84,7 @@ view Pencil(bell: Bell, ring: Ring) {
       class="plain"
       aria-label="Pencil a cut from ring {ring + 1}"
       disabled={not bell.can_pencil(ring)}
-      on.click={foundry.pencil(ring)}
+      on.click={moves.pencil(ring)}
     >
       <Icon name={icons.pencil}/>
     </button>
@@ -101,7 +102,7 @@ view Figure(bell: Bell, ring: Ring, tone: Tone) {
       disabled={bell.is_hung}
       aria-label="Ring {ring + 1} lowers the {tone.name} by {drop}"
       aria-pressed={is_named}
-      on.click={foundry.name(tone, if is_named { none } else { ring })}
+      on.click={moves.name(tone, if is_named { none } else { ring })}
     >
       {signed(-drop)}
     </button>
@@ -115,7 +116,7 @@ view Guess(bell: Bell, tone: Tone) {
     class="tone-{tone.name}"
     aria-label="The ring that governs the {tone.name}"
     value={bell.guess(tone).map(ring => ring + 1) else 0}
-    on.change={foundry.name(tone, Ring.of(value - 1))}
+    on.change={moves.name(tone, Ring.of(value - 1))}
   >
     <option value="0">"?"</option>
     for number in 1..=ring_count {

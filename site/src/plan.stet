@@ -2,6 +2,8 @@
 import icons { Icon }
 import ./bell { Bell }
 import ./foundry
+import ./moves
+import ./questions
 import ./wording
 
 pub view Plan(bell: Bell) {
@@ -19,8 +21,8 @@ pub view Plan(bell: Bell) {
       <button disabled={is_empty} on.click={foundry.hear_plan()}>
         <Icon class="wide-only" name={icons.ear}/>"Hear the plan"
       </button>
-      <button disabled={is_empty} on.click={foundry.cut_plan()}>"Cut the plan"</button>
-      <button class="ghost" disabled={is_empty} on.click={foundry.rub_out_plan()}>
+      <button disabled={is_empty} on.click={questions.cut_plan()}>"Cut the plan"</button>
+      <button class="ghost" disabled={is_empty} on.click={moves.rub_out_plan()}>
         <Icon class="wide-only" name={icons.eraser}/>"Rub out the plan"
       </button>
     </div>

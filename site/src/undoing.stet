@@ -14,7 +14,7 @@ spec fn Bench.pile(self) -> [Marks] { @history.pile(@tower) }
 // The count of changes hasn't gone back since the window's last move.
 spec fn Bench.is_in_order(self) -> Bool { @history.left_at <= @tower.changes }
 
-// This and `after_undo` do as foundry.stet does.
+// This and `after_undo` do as moves.stet and undo.stet do.
 pub fn Bench.after(self, seen: Bell, move: Move) -> Bench {
   var next = copy self
   if next.tower.apply(seen, move) { next.history.note(@tower, move, next.tower) }

@@ -75,7 +75,9 @@ pub const no_names = "0 0 0 0 0"
 
 pub fn choose_bell(tab: BrowserTab, name: Str) { tab.click(css(".name", text: name)) }
 
-pub fn chosen_ring(tab: BrowserTab) -> Text { tab.texts(css(".ring[aria-pressed=true] b")).join(" ") }
+pub fn chosen_ring(tab: BrowserTab) -> Text {
+  tab.texts(css(".ring[aria-pressed=true] b")).join(" ")
+}
 
 pub fn readings(tab: BrowserTab) -> Text { tab.texts(css(".cents")).join(" ") }
 

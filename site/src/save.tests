@@ -1,5 +1,6 @@
 import json
 import test_tabs { BrowserTab, css, open_blank_tab, open_tab }
+import ./molds { Mold }
 import ./samples { sample, trial_cuts }
 import ./speaker { Speaker }
 import ./visits {
