@@ -13,6 +13,7 @@ import ./save
 import ./keeper
 import ./moves
 import ./questions
+import ./reader
 import ./help { Help }
 import ./keys
 import ./lathe { Lathe }
@@ -46,7 +47,7 @@ claim never uses Bell.new except [Tower.recast, save.stand_in]
 
 // No backup is written until it has been read, and then not with fewer moves than were found in it.
 claim before Backup.write(text) {
-  any keeper.read_backup() returned kept { may_replace(text, kept) }
+  any reader.wait_for_backup(_) returned kept { may_replace(text, kept) }
 }
 
 // Nothing peeks at a bell by cutting or hanging a copy of it, but the founder when she's asked.
@@ -67,19 +68,19 @@ claim never uses json.encode except [
 ]
 
 view Page() {
-  <main class="foundry dark" on.keydown={if keeper.is_ready { keys.press(event) }}>
-    if keeper.shows_notice { <Notice/> }
+  <main class="foundry dark" on.keydown={if keeper.progress.shows_bells() { keys.press(event) }}>
+    if keeper.progress.shows_notice() { <Notice/> }
     <header>
       <hgroup>
         <h1>"Tuning the Fresh Bell"</h1>
         <p>"Five tones, eight rings, and no way to put the metal back."</p>
       </hgroup>
-      if keeper.is_ready {
+      if keeper.progress.shows_bells() {
         <Beam/>
         <Tools/>
       }
     </header>
-    if keeper.is_ready {
+    if keeper.progress.shows_bells() {
       <tabs.Panel id="bells">
         <div class="bench">
           <Lathe bell={foundry.bell}/>

@@ -1,120 +1,80 @@
-// Keeps the save and its backup in step.
+// Keeps the save and its backup in step. A sync leaves the later of the two in both.
 import ./backup { Backup }
+import ./progress { Event, Progress }
+import ./reader
 import ./save
 import ./tower { may_replace, tower_in }
 
-const backup_tries = 3
-const retry_time = 250ms
-const longest_wait = 10s
-const damaged_after = 30s
+const overdue_after = 10s
+const write_tries = 3
+const pause_between_writes = 250ms
 
-// After a crash the save may be behind its backup, so until that's been read, no bell is shown or
-// saved. But a browser that won't give the backup mustn't stop the game.
-pub var is_ready = false
+pub var progress = Progress.looking(0)
 
-// This is false again once the save is lost, since the bells that stand in for it may be stale.
-pub var is_backup_read = false
+// A sync has been asked for since the backup last answered.
+var is_sync_due = false
 
-// The save has changed since it was last compared with its backup.
-var is_backup_due = true
+fn note(event: Event) { @progress = @progress.after(event) }
 
-// The player is told while the backup is refused or overdue.
-var is_backup_withheld = false
-var is_notice_dismissed = false
-pub live shows_notice = @is_ready and @is_backup_withheld and not @is_notice_dismissed
+pub fn dismiss_notice() { note(:notice_dismissed) }
 
-// How often the save has been lost, or changed by another window.
-var outside_changes = 0
+pub fn note_lost_save() { note(:save_lost) }
 
-// This adds up the pauses between failed reads of the backup's file. The clock would also count the
-// time that the window slept, when the file may have been fine.
-var unreadable_for = 0s
+task look_for_bells { request_sync() }
 
-pub fn note_outside_change(is_lost: Bool = false) {
-  @outside_changes += 1
-
-  // The other window may have written a new file.
-  @unreadable_for = 0s
-  if is_lost { @is_backup_read = false }
+// Requests that come while a sync is under way share the next one.
+pub fn request_sync() {
+  @is_sync_due = true
+  watch_for_overdue()
+  sync_while_due()
 }
 
-pub fn dismiss_notice() { @is_notice_dismissed = true }
-
-task look_for_bells { check_backup() }
-
-pub fn check_backup() {
-  @is_backup_due = true
-  limit_wait()
-  keep_backup()
-}
-
-action limit_wait() {
+action watch_for_overdue() {
   skip if running
 
-  await sleep(longest_wait)
-  @is_backup_withheld = true
-  @is_ready = true
+  await sleep(overdue_after)
+  note(:overdue)
 }
 
-action keep_backup() {
+action sync_while_due() {
   skip if running
 
-  while @is_backup_due {
-    for _ in 0..backup_tries {
-      if await back_up() { break }
-      await sleep(retry_time)
+  while @is_sync_due {
+    for _ in 0..write_tries {
+      if await sync() { break }
+      await sleep(pause_between_writes)
     }
   }
 }
 
-// Leaves the later of the save and its backup in both. The backup is read every time, since a
-// window can't know what it has slept through. Returns false if the browser won't write it.
-fn back_up() -> Bool {
-  kept = await read_backup()
-  restore_tower(kept)
-  limit_wait.stop()
-  @is_ready = true
-  @is_backup_read = true
-  @is_backup_due = false
-  @is_backup_withheld = false
-  @is_notice_dismissed = false
+// The backup is read every time, since a window can't know what it has slept through. Returns false
+// if the browser won't write it.
+fn sync() -> Bool {
+  kept = await reader.wait_for_backup(() => note(:refused))
+  watch_for_overdue.stop()
+  @is_sync_due = false
 
-  text = save.stored_text() else return true
-  if save.has_failed or text == kept or not may_replace(text, kept) { return true }
-  await Backup.write(text) is :written
+  // Whether the backup wins depends on how the bells stood before this answer.
+  restore_if_backup_wins(kept)
+  note(:answered)
+  await write_if_save_wins(kept)
 }
 
-// Keeps asking until the browser says what the backup holds, or its file counts as damaged.
-fn read_backup() -> Text? {
-  var refusals = 0
-  loop {
-    changes_before = @outside_changes
-    answer = await Backup.read()
-
-    // If this window slept while it waited, the answer may be out of date.
-    save.catch_up()
-    if @outside_changes != changes_before { continue }
-    if answer is not :unreadable { @unreadable_for = 0s }
-    if answer is :found(text) { return text }
-    if answer is :missing or @unreadable_for >= damaged_after { return none }
-
-    refusals += 1
-    @is_backup_withheld = true
-    if refusals == backup_tries { @is_ready = true }
-    pause = min(retry_time * refusals, damaged_after - @unreadable_for)
-    if answer is :unreadable { @unreadable_for += pause }
-    await sleep(pause)
-  }
-}
-
-fn restore_tower(kept: Str?) {
+fn restore_if_backup_wins(kept: Str?) {
   backup = tower_in(kept) else return
   if not save.tower.yields_to(backup) { return }
 
   // Bells that aren't standing in for lost ones win a tie, and go on alone if they can't be saved.
-  if @is_backup_read and (backup.changes == save.tower.changes or save.has_failed) { return }
+  if @progress.is_checked() and (backup.changes == save.tower.changes or save.has_failed) { return }
 
   // A window that couldn't save hasn't heard of what other windows have saved since.
   if not may_replace(kept, save.stored_text()) { return }
   save.restore(backup)
+}
+
+// Returns false if the browser refuses the write.
+fn write_if_save_wins(kept: Str?) -> Bool {
+  text = save.stored_text() else return true
+  if save.has_failed or text == kept or not may_replace(text, kept) { return true }
+  await Backup.write(text) is :written
 }

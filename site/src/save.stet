@@ -2,6 +2,7 @@
 import storage
 import ./bell { Bell }
 import ./keeper
+import ./reader
 import ./tower { Move, Tower }
 import ./undo
 
@@ -47,14 +48,15 @@ fn new_seed() -> Int { Random.below(1 << 40) }
 // Another window has saved, or the save has been lost.
 fn report_outside_change() {
   undo.forget_stale_histories()
-  keeper.note_outside_change(is_lost: @slot.found is none)
+  reader.start_over()
+  if @slot.found is none { keeper.note_lost_save() }
 }
 
 // Bells are the player's once they're shown, so they're saved without waiting for a move, and again
 // if the save is lost.
 task keep_saved {
-  run while keeper.is_ready
-  restart on @slot.found, @slot.is_unreadable, @slot.has_failed, keeper.is_backup_read
+  run while keeper.progress.shows_bells()
+  restart on @slot.found, @slot.is_unreadable, @slot.has_failed, keeper.progress.is_checked()
 
   @stand_in = @tower
   catch_up()
@@ -66,7 +68,7 @@ task keep_saved {
     _ = Storage.set(:local, older_key, none)
   }
 
-  keeper.check_backup()
+  keeper.request_sync()
 }
 
 // A slot won't save its stand-in over text that it can't read. This moves the text to where the
