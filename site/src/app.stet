@@ -7,6 +7,7 @@ import ./backup { Backup, FileBackup }
 import ./beam { Beam, ChimeButton }
 import ./bell { Bell }
 import ./casting { Casting }
+import ./copies { wins }
 import ./desk { Desk }
 import ./foundry
 import ./save
@@ -20,7 +21,7 @@ import ./lathe { Lathe }
 import ./plan { Plan }
 import ./sound
 import ./speaker { Speaker, WebSpeaker }
-import ./tower { Tower, may_replace }
+import ./tower { Tower, tower_in }
 
 with Speaker = WebSpeaker {}, Backup = FileBackup {}
 
@@ -47,7 +48,7 @@ claim never uses Bell.new except [Tower.recast, save.stand_in]
 
 // No backup is written until it has been read, and then not with fewer moves than were found in it.
 claim before Backup.write(text) {
-  any reader.wait_for_backup(_) returned kept { may_replace(text, kept) }
+  any reader.wait_for_backup(_) returned kept { wins(tower_in(text), tower_in(kept), :browser) }
 }
 
 // Nothing peeks at a bell by cutting or hanging a copy of it, but the founder when she's asked.

@@ -1,9 +1,10 @@
-// Keeps the save and its backup in step. A sync leaves the later of the two in both.
+// Keeps the save and its backup in step. A sync leaves the one that wins in both.
 import ./backup { Backup }
+import ./copies { Holder, wins }
 import ./progress { Event, Progress }
 import ./reader
 import ./save
-import ./tower { may_replace, tower_in }
+import ./tower { tower_in }
 
 const overdue_after = 10s
 const write_tries = 3
@@ -62,19 +63,19 @@ fn sync() -> Bool {
 
 fn restore_if_backup_wins(kept: Str?) {
   backup = tower_in(kept) else return
-  if not save.tower.yields_to(backup) { return }
+  window = Holder.window(@progress.standing(), not save.has_failed)
+  if backup == save.tower or not wins(backup, save.tower, window) { return }
 
-  // Bells that aren't standing in for lost ones win a tie, and go on alone if they can't be saved.
-  if @progress.is_checked() and (backup.changes == save.tower.changes or save.has_failed) { return }
-
-  // A window that couldn't save hasn't heard of what other windows have saved since.
-  if not may_replace(kept, save.stored_text()) { return }
-  save.restore(backup)
+  // It has to beat the save too, since a window that couldn't save hasn't heard of later ones.
+  if wins(backup, tower_in(save.stored_text()), :browser) { save.restore(backup) }
 }
 
 // Returns false if the browser refuses the write.
 fn write_if_save_wins(kept: Str?) -> Bool {
+  // The browser doesn't hold the bells of a window that couldn't save, so there's nothing to copy.
+  if save.has_failed { return true }
+
   text = save.stored_text() else return true
-  if save.has_failed or text == kept or not may_replace(text, kept) { return true }
+  if text == kept or not wins(tower_in(text), tower_in(kept), :browser) { return true }
   await Backup.write(text) is :written
 }

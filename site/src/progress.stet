@@ -22,7 +22,11 @@ pub fn Progress.after(self, event: Event) -> Progress {
   claim if @shows_bells() or event is :answered | :overdue { result.shows_bells() }
 
   // Only an answer from the backup checks the bells, and only a lost save undoes that.
-  claim result.is_checked() == (event == :answered or (@is_checked() and event != :save_lost))
+  claim result.standing() == match event {
+    :answered => :checked
+    :save_lost => :standing_in
+    else => @standing()
+  }
 
   // A player who's shown bells while the backup is withheld is told, unless they've dismissed that.
   claim if event is :refused | :overdue and result.shows_bells() {
@@ -43,6 +47,8 @@ pub fn Progress.after(self, event: Event) -> Progress {
 
 pub fn Progress.shows_bells(self) -> Bool { self is :showing(_, _) }
 
-pub fn Progress.is_checked(self) -> Bool { self is :showing(:checked, _) }
+pub fn Progress.standing(self) -> Standing {
+  if self is :showing(standing, _) { standing } else { :standing_in }
+}
 
 pub fn Progress.shows_notice(self) -> Bool { self is :showing(_, :shown) }

@@ -112,6 +112,13 @@ test "a window whose own bells are later than the backup's keeps them when the s
   expect names(tab) == "4 0 0 0 0" and tab.stored(:local, "bells") == own and Backup.text == own
 }
 
+test "a window whose bells have been checked keeps them in a tie with the backup" {
+  tab = open_saved()
+  Backup.text = after_naming(none, 1)
+  tab.click("Ring 4 lowers the hum by 20")
+  expect names(tab) == "4 0 0 0 0" and Backup.text == tab.stored(:local, "bells")
+}
+
 test "an answer from before the window slept isn't trusted" {
   tab = open_saved()
   Backup.health = :stalled

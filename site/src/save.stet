@@ -56,7 +56,7 @@ fn report_outside_change() {
 // if the save is lost.
 task keep_saved {
   run while keeper.progress.shows_bells()
-  restart on @slot.found, @slot.is_unreadable, @slot.has_failed, keeper.progress.is_checked()
+  restart on @slot.found, @slot.is_unreadable, @slot.has_failed, keeper.progress.standing()
 
   @stand_in = @tower
   catch_up()

@@ -166,30 +166,6 @@ pub fn Tower.recast(edit self, seen: Bell, seed: Int) -> Bool {
   true
 }
 
-// Whether a backup should take this tower's place. It does in a tie, since this tower may be fresh
-// bells that stand in for lost ones.
-pub fn Tower.yields_to(self, backup: Tower) -> Bool {
-  backup != self and backup.changes >= @changes
-}
-
-// Whichever of the save and its backup has missed a move, the page opens with the other.
-pub proof fn opening_undoes_no_change(earlier: Tower, later: Tower) {
-  require earlier.changes < later.changes
-  claim earlier.yields_to(later) and not later.yields_to(earlier)
-}
-
-pub proof fn fresh_bells_replace_no_backup(seed: Int, backup: Tower) {
-  claim Tower(seed) == backup or Tower(seed).yields_to(backup)
-}
-
-// Whether this text may be written over a save or a backup. It has to be a tower, and what's there
-// mustn't be one with more changes.
-pub fn may_replace(text: Str?, stored: Str?) -> Bool {
-  next = tower_in(text) else return false
-  last = tower_in(stored) else return true
-  next.changes >= last.changes
-}
-
 // What a save or a backup holds. It's none if that's missing or damaged.
 pub fn tower_in(text: Str?) -> Tower? { json.try_decode<Tower>(try text) }
 

@@ -39,15 +39,3 @@ test "an older build's save has had no changes, and only those that are made cou
   expect not tower.apply(sample([4]), :hang) and not tower.recast(sample([4]), 7)
   expect tower.recast(sample([4, 1]), 7) and tower.changes == 2
 }
-
-test "a save may replace one with as many changes or fewer, or one that's missing or damaged" {
-  var tower = json.decode<Tower>(save_of(sample([4])))
-  earlier = json.encode(tower)
-  expect tower.apply(sample([4]), :cut(0))
-  later = json.encode(tower)
-  expect may_replace(later, earlier) and not may_replace(earlier, later)
-  expect may_replace(earlier, save_of(sample([])))
-
-  lost = each<Text?>(none, "nonsense")
-  expect may_replace(earlier, lost) and not may_replace(lost, earlier)
-}
