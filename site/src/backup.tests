@@ -1,42 +1,20 @@
 // The page beside a disk that's slow or refuses. Each test starts after a crash.
-import json
-import test_tabs { BrowserTab, css, open_blank_tab, open_tab, wait }
-import ./samples { sample }
+import test_tabs { css, open_blank_tab, open_tab, wait }
+import ./disk { FakeDisk, open_after_crash }
 import ./speaker { Speaker }
-import ./tower { Tower }
-import ./visits { SilentSpeaker, cut_rings, has_notice, readings, save_of }
+import ./tower { Move }
+import ./visits { SilentSpeaker, cut_rings, has_notice, readings }
 
-with test_tabs, Speaker = SilentSpeaker {}, Backup = FakeBackup {}
+with test_tabs, Speaker = SilentSpeaker {}, Backup = FakeDisk {}
 
+// The crash took this second cut from ring 4 out of the save.
+const lost_cut: List<Move> = [:cut(3)]
 const before_the_cut = "+32 +39 +47 +62 +51"
 const after_the_cut = "+12 +35 +47 +62 +51"
 
-// It has a second cut from ring 4, which the crash took from the save.
-data FakeBackup { is_stalled: Bool = false }
-
-FakeBackup is Backup {
-  fn read(self) -> Backup.read {
-    // From a fake, this means that the call goes on waiting.
-    if @is_stalled { return :timed_out }
-    var tower = json.try_decode<Tower>(save_of(sample([4]))) else panic("it's a tower")
-    _ = tower.apply(sample([4]), :cut(3))
-    :found(json.encode(tower))
-  }
-
-  fn write(self, _text: Str) -> Backup.write { :written }
-}
-
-// The crash may have left an earlier save, an older build's, or none.
-fn open_after_crash(key: Str? = "bells") -> BrowserTab {
-  tab = open_blank_tab()
-  if key is some(name) { tab.store(:local, name, save_of(sample([4]))) }
-  tab.visit("/")
-  tab
-}
-
 test "no window shows or cuts a bell until the backup has been read" {
-  Backup.is_stalled = true
-  tabs = [open_after_crash(key: each<Str?>("bells", "tower", none)), open_tab("/")]
+  key = each<Str?>("bells", "tower", none)
+  tabs = [open_after_crash(lost_cut, health: :stalled, key: key), open_tab("/")]
   wait(7s)
   for tab in tabs {
     tab.press("c")
@@ -44,21 +22,21 @@ test "no window shows or cuts a bell until the backup has been read" {
   }
 
   expect Backup.write.calls.is_empty()
-  Backup.is_stalled = false
+  Backup.health = :sound
   wait(1s)
   for tab in tabs { expect readings(tab) == after_the_cut }
 }
 
 test "a backup that's refused twice is still found before any bell is shown" {
   for _ in 0..2 { Backup.read.answer_next(:refused) }
-  tab = open_after_crash()
+  tab = open_after_crash(lost_cut)
   always(() => readings(tab) != before_the_cut and not has_notice(tab), () => wait(1s))
   expect readings(tab) == after_the_cut
 }
 
 test "the game goes on without a backup that's refused, and doesn't write over it" {
   for _ in 0..6 { Backup.read.answer_next(:refused) }
-  tab = open_after_crash(key: none)
+  tab = open_after_crash(lost_cut, key: none)
   wait(1s)
   cut_rings(tab, [1])
   expect tab.texts(css(".shaved")) == ["1"] and tab.stored(:local, "bells") is not none
@@ -69,7 +47,7 @@ test "the game goes on without a backup that's refused, and doesn't write over i
 
 test "fresh bells that stand in for a refused backup come with a notice, until it's given" {
   for _ in 0..4 { Backup.read.answer_next(:refused) }
-  tab = open_after_crash(key: none)
+  tab = open_after_crash(lost_cut, key: none)
   wait(1s)
   expect has_notice(tab) and tab.count(css(".cents")) == 5
   wait(2s)
@@ -77,7 +55,6 @@ test "fresh bells that stand in for a refused backup come with a notice, until i
 }
 
 test "an ordinary first visit has no notice" {
-  Backup.read.answer_next(:missing)
   tab = open_blank_tab()
   always(
     () => not has_notice(tab),
@@ -90,7 +67,7 @@ test "an ordinary first visit has no notice" {
 
 test "a dismissed notice stays away, until the backup has been read and is withheld again" {
   for _ in 0..6 { Backup.read.answer_next(:refused) }
-  tab = open_after_crash()
+  tab = open_after_crash(lost_cut)
   wait(1s)
   tab.click("Dismiss")
   always(() => not has_notice(tab), () => wait(5s))
@@ -103,8 +80,7 @@ test "a dismissed notice stays away, until the backup has been read and is withh
 
 test "the notice is in sight however the page is scrolled, and hides no control" {
   set_time_limit(120s)
-  Backup.is_stalled = true
-  tab = open_after_crash()
+  tab = open_after_crash(lost_cut, health: :stalled)
   (width, height) = each((1280, 800), (390, 800), (260, 568))
   tab.resize(width, height)
   wait(10s)
@@ -129,17 +105,16 @@ test "the notice is in sight however the page is scrolled, and hides no control"
 }
 
 test "the page waits ten seconds for the backup, and takes it if it comes later" {
-  Backup.is_stalled = true
-  tab = open_after_crash()
+  tab = open_after_crash(lost_cut, health: :stalled)
   wait(10s)
   expect readings(tab) == before_the_cut and Backup.write.calls.is_empty()
-  Backup.is_stalled = false
+  Backup.health = :sound
   wait(1s)
   expect readings(tab) == after_the_cut
 }
 
 test "a backup that the browser refuses to write is tried again" {
-  tab = open_after_crash()
+  tab = open_after_crash(lost_cut)
   earlier = Backup.write.calls.size
   for _ in 0..2 { Backup.write.answer_next(:refused) }
   cut_rings(tab, [1])
@@ -148,8 +123,7 @@ test "a backup that the browser refuses to write is tried again" {
 }
 
 test "moves outlast a reload in a browser that never gives its backup" {
-  Backup.is_stalled = true
-  tab = open_after_crash()
+  tab = open_after_crash(lost_cut, health: :stalled)
   wait(10s)
   cut_rings(tab, [1])
   tab.reload()

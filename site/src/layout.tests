@@ -1,8 +1,10 @@
 // What can be seen without scrolling. These tests need layout, so they run in Chromium.
 import test_tabs { BoundingBox, BrowserTab, css, wait }
+import ./elsewhere { move_elsewhere }
 import ./samples { nearly_there, sample, trial_cuts }
 import ./speaker { Speaker }
-import ./visits { SilentSpeaker, open_with, pencil_rings, save_of }
+import ./tower { Move }
+import ./visits { SilentSpeaker, open_with, pencil_rings }
 
 with test_tabs, Speaker = SilentSpeaker {}
 
@@ -75,11 +77,9 @@ test "the first pencilled cut doesn't move the notebook" {
 }
 
 test "the bench fits 1280 by 800 with the most that it can have to say" {
-  cuts = nearly_there + [2, 7, 7]
-  tab = open_with(sample(cuts))
+  tab = open_with(sample(nearly_there + [2, 7, 7]))
   tab.resize(1280, 800)
-  plan = [1, 3, 4, 6, 8]
-  tab.store(:local, "bells", save_of(sample(cuts, plan: plan)), is_heard: false)
+  move_elsewhere(tab, [1, 3, 4, 6, 8].map(number => Move.pencil(number - 1)))
   tab.press("p")
   tab.click("Ask the founder")
   expect tab.has_text(css(".remarks"), "Careful!") and tab.count(css(".overtaken")) == 1

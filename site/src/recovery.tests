@@ -1,59 +1,20 @@
 // A window that sleeps through other windows' moves, beside a save that's lost and a disk that
 // fails.
-import json
 import test_tabs { BrowserTab, css, open_blank_tab, open_tab, wait }
 import ./backup { Backup }
+import ./disk { FakeDisk, Health, first_save, moves_in, open_after_crash, open_saved }
+import ./elsewhere { after_moves }
 import ./samples { sample, trial_cuts }
 import ./speaker { Speaker }
-import ./tower { Tower, tower_in }
-import ./visits {
-  SilentSpeaker, cut_rings, has_notice, names, no_names, open_with, readings, save_of,
-}
+import ./tower { Move, tower_in }
+import ./visits { SilentSpeaker, cut_rings, has_notice, names, no_names, open_with, readings }
 
 with test_tabs, Speaker = SilentSpeaker {}, Backup = FakeDisk {}
 
-type Health = sound | refusing | unreadable | stalled
+// Each move names the next ring for the hum, so that the page shows how many its save has had.
+fn namings(count: Int) -> List<Move> { List.filled_by(count, i => Move.name(:hum, i % 8)) }
 
-shared type FakeDisk {
-  text: Text? = none,
-  health: Health = :sound,
-  refuses_writes: Bool = false,
-  has_lost_moves: Bool = false,
-  is_withheld: Bool = false,
-}
-
-FakeDisk is Backup {
-  fn read(edit self) -> Backup.read {
-    @is_withheld = @health is :refusing | :unreadable
-    match @health {
-      :sound => :found(@text else return :missing)
-      :refusing => :refused
-      :unreadable => :unreadable
-
-      // From a fake, this means that the call goes on waiting.
-      :stalled => :timed_out
-    }
-  }
-
-  fn write(edit self, text: Str) -> Backup.write {
-    if @refuses_writes { return :refused }
-    if moves_in(text) < moves_in(@text) { @has_lost_moves = true }
-    @text = text
-    :written
-  }
-}
-
-fn moves_in(text: Str?) -> Int { tower_in(text)?.changes else -1 }
-
-// Each move names the next ring for the hum, so that the page shows which save it has.
-fn after_naming(text: Str?, moves: Int) -> Text {
-  var tower = tower_in(text) else json.decode<Tower>(save_of(sample([4])))
-  for _ in 0..moves {
-    _ = tower.apply(tower.bell(:wren), :name(:hum, tower.changes % 8))
-  }
-
-  json.encode(tower)
-}
+fn numbered_save(count: Int) -> Text { after_moves(first_save(), namings(count)) }
 
 type Step =
   | move
@@ -71,8 +32,8 @@ fn take_step(tab: BrowserTab, step: Step, is_heard: Bool) {
   match step {
     :move => if tab.count(css(".figure")) > 0 { tab.click("Ring 4 lowers the hum by 20") }
     :other_window_moves => {
-      later =
-        after_naming(if moves_in(saved) < moves_in(Backup.text) { Backup.text } else { saved }, 2)
+      // It goes on from the later of the save and its backup.
+      later = numbered_save(max(0, max(moves_in(saved), moves_in(Backup.text))) + 2)
       Backup.text = later
       tab.store(:local, "bells", later, is_heard: is_heard)
     }
@@ -80,23 +41,15 @@ fn take_step(tab: BrowserTab, step: Step, is_heard: Bool) {
       tab.store(:local, "bells", if is_garbled { "nonsense" } else { none }, is_heard: is_heard)
 
     // The save was lost, and a window that had slept since the start has saved its own bells.
-    :stand_in_is_saved => tab.store(:local, "bells", after_naming(none, 0), is_heard: is_heard)
+    :stand_in_is_saved => tab.store(:local, "bells", first_save(), is_heard: is_heard)
     :set_disk(health) => Backup.health = health
     :reload => tab.reload()
   }
 }
 
-fn open_saved() -> BrowserTab {
-  tab = open_blank_tab()
-  tab.set_frame_rate(1)
-  tab.store(:local, "bells", after_naming(none, 0))
-  tab.visit("/")
-  tab
-}
-
 test "a move on a save that was lost unheard doesn't beat a backup with as many moves, or more" {
   tab = open_saved()
-  later = after_naming(none, each(1, 2))
+  later = numbered_save(each(1, 2))
   Backup.text = later
   tab.store(:local, "bells", none, is_heard: false)
   tab.click("Ring 4 lowers the hum by 20")
@@ -107,14 +60,14 @@ test "a window whose own bells are later than the backup's keeps them when the s
   tab = open_saved()
   for _ in 0..3 { tab.click("Ring 4 lowers the hum by 20") }
   own = tab.stored(:local, "bells")
-  Backup.text = after_naming(none, 2)
+  Backup.text = numbered_save(2)
   tab.store(:local, "bells", none)
   expect names(tab) == "4 0 0 0 0" and tab.stored(:local, "bells") == own and Backup.text == own
 }
 
 test "a window whose bells have been checked keeps them in a tie with the backup" {
   tab = open_saved()
-  Backup.text = after_naming(none, 1)
+  Backup.text = numbered_save(1)
   tab.click("Ring 4 lowers the hum by 20")
   expect names(tab) == "4 0 0 0 0" and Backup.text == tab.stored(:local, "bells")
 }
@@ -123,26 +76,26 @@ test "an answer from before the window slept isn't trusted" {
   tab = open_saved()
   Backup.health = :stalled
   tab.click("Ring 4 lowers the hum by 20")
-  Backup.text = after_naming(none, 5)
+  Backup.text = numbered_save(5)
   tab.store(:local, "bells", none, is_heard: false)
-  Backup.read.answer_next(:found(after_naming(none, 0)))
+  Backup.read.answer_next(:found(first_save()))
   Backup.health = :sound
   wait(1s)
   expect names(tab) == "5 0 0 0 0" and not Backup.has_lost_moves
 }
 
 test "a window that couldn't save doesn't put a late backup over another window's later save" {
-  Backup.text = after_naming(none, 2)
+  Backup.text = numbered_save(2)
   Backup.health = :refusing
   tab = open_blank_tab()
   tab.set_storage_full(true)
   tab.visit("/")
   wait(1s)
   tab.set_storage_full(false)
-  tab.store(:local, "bells", after_naming(none, 5))
+  tab.store(:local, "bells", numbered_save(5))
   Backup.health = :sound
   wait(2s)
-  expect tab.stored(:local, "bells") == after_naming(none, 5)
+  expect tab.stored(:local, "bells") == numbered_save(5)
 }
 
 test "a window that couldn't save stays on its own, though another has backed up more moves" {
@@ -150,22 +103,15 @@ test "a window that couldn't save stays on its own, though another has backed up
   tab.set_storage_full(true)
   tab.click("Ring 4 lowers the hum by 20")
   tab.set_storage_full(false)
-  later = after_naming(none, 5)
+  later = numbered_save(5)
   Backup.text = later
   tab.store(:local, "bells", later)
   tab.click("Ring 4 lowers the prime by 4")
   expect names(tab) == "4 4 0 0 0" and tab.stored(:local, "bells") == later and Backup.text == later
 }
 
-// The backup has five moves that a crash took from the save.
-fn open_after_crash(health: Health) -> BrowserTab {
-  Backup.text = after_naming(none, 5)
-  Backup.health = health
-  open_saved()
-}
-
 test "a file is taken if it can be read within thirty seconds of a visit" {
-  tab = open_after_crash(:unreadable)
+  tab = open_after_crash(namings(5), health: :unreadable)
   for _ in 0..each(0, 2) {
     wait(29s)
     tab.reload()
@@ -179,7 +125,7 @@ test "a file is taken if it can be read within thirty seconds of a visit" {
 }
 
 test "a file counts as damaged after thirty seconds, though moves are made, and is replaced" {
-  tab = open_after_crash(:unreadable)
+  tab = open_after_crash(namings(5), health: :unreadable)
   wait(20s)
   tab.click("Ring 4 lowers the hum by 20")
   wait(9s)
@@ -193,7 +139,7 @@ test "a file counts as damaged after thirty seconds, though moves are made, and 
 }
 
 test "a backup that's only refused or stalled never counts as damaged" {
-  tab = open_after_crash(each<Health>(:refusing, :stalled))
+  tab = open_after_crash(namings(5), health: each<Health>(:refusing, :stalled))
   wait(1m)
   Backup.health = :unreadable
   wait(25s)
@@ -203,9 +149,9 @@ test "a backup that's only refused or stalled never counts as damaged" {
 }
 
 test "another window's new file gets thirty seconds of its own" {
-  tab = open_after_crash(:unreadable)
+  tab = open_after_crash(namings(5), health: :unreadable)
   wait(each(29s, 31s))
-  Backup.text = after_naming(none, 7)
+  Backup.text = numbered_save(7)
   tab.store(:local, "bells", none)
   wait(25s)
   Backup.health = :sound

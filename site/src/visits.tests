@@ -22,7 +22,8 @@ pub fn sounds() -> Text {
   "{rasps}, {Speaker.play.calls.size.with_noun("stroke", "strokes")}"
 }
 
-// A saved tower that has this bell. Its other bells are uncut samples.
+// A save for a test to start from, which has this bell and uncut samples. It counts no changes, so
+// it can't pass for another window's later save. elsewhere.tests makes those.
 pub fn save_of(bell: Bell) -> Text {
   bells = Mold.all.map(mold => if mold == bell.mold { bell } else { sample([], mold: mold) })
   "\{\"bells\":{json.encode(bells)}}"

@@ -1,32 +1,16 @@
 // A window may be behind the save: it has a question open, or hasn't yet heard of another's move.
-import json
-import test_tabs { BrowserTab, css, open_tab, wait }
-import ./bell { Bell }
-import ./molds { Mold }
+import test_tabs { css, open_tab, wait }
+import ./elsewhere { Build, move_elsewhere, recast_elsewhere }
 import ./samples { good_plan, sample, trial_cuts, true_cuts }
 import ./speaker { Speaker }
 import ./tones { Tone }
-import ./tower { Move, Tower, tower_in }
+import ./tower { Move }
 import ./visits {
   SilentSpeaker, choose_bell, cut_plan, name_rings, names, no_plan, open_with, pencil_rings,
-  pencilled, planned, readings, save_of,
+  pencilled, planned, readings,
 }
 
 with test_tabs, Speaker = SilentSpeaker {}
-
-// Makes these moves as another window would, while this one is asleep.
-fn miss_moves(tab: BrowserTab, mold: Mold, moves: [Move]) {
-  saved = tab.stored(:local, "bells") else panic("the bells are saved")
-  var tower = json.try_decode<Tower>(saved) else panic("it's a tower")
-  for move in moves { expect tower.apply(tower.bell(mold), move) }
-  tab.store(:local, "bells", json.encode(tower), is_heard: false)
-}
-
-// A save that has this bell, and counts one more change than the browser's.
-fn next_save(tab: BrowserTab, bell: Bell) -> Text {
-  tower = tower_in(tab.stored(:local, "bells")) else panic("the bells are saved")
-  save_of(bell).replace(`{"bells"`, "\{\"changes\":{tower.changes + 1},\"bells\"")
-}
 
 test "a yes doesn't hang a bell that another window has cast since" {
   tab = open_with(sample(trial_cuts))
@@ -51,14 +35,15 @@ test "a yes doesn't melt the stars that another window has won since" {
 test "a window that still shows a finished bell doesn't hang the one that replaced it" {
   tab = open_with(sample(true_cuts))
   name_rings(tab, [4, 1, 3, 8, 6])
-  tab.store(:local, "bells", next_save(tab, sample([])), is_heard: false)
+  recast_elsewhere(tab)
+  saved = tab.stored(:local, "bells")
   tab.click("Hang the bell")
-  expect tab.texts(css(".stars")).is_empty() and readings(tab) == "+52 +43 +47 +62 +51"
+  expect tab.count(css(".stars, .shaved")) == 0 and tab.stored(:local, "bells") == saved
 }
 
 test "a cut that's shown as safe doesn't go flat on top of one that the window missed" {
   tab = open_with(sample([1]))
-  tab.store(:local, "bells", save_of(sample([1, 1, 1])), is_heard: false)
+  move_elsewhere(tab, [:cut(0), :cut(0)])
   tab.click("Cut ring 1")
   expect readings(tab) == "+52 −5 +47 +53 +51"
 }
@@ -75,8 +60,10 @@ test "the page says why a move wasn't made, and takes it when it's made again" {
     (["Cut the plan", "Take the metal"], [4]),
   )
   tab = open_with(sample([4], plan: plan))
-  missed = save_of(sample([4, 4], plan: plan))
-  tab.store(:local, "bells", missed, is_heard: false)
+
+  // The other window's cut uses up any pencilled one, so it pencils that in again.
+  move_elsewhere(tab, [Move.cut(3)] + plan.map(number => Move.pencil(number - 1)))
+  missed = tab.stored(:local, "bells")
   for label in clicks { tab.click(label) }
   expect tab.stored(:local, "bells") == missed and readings(tab) == "+12 +35 +47 +62 +51"
   expect tab.is_visible("Nothing was done, since another window had changed this bell.")
@@ -87,7 +74,7 @@ test "the page says why a move wasn't made, and takes it when it's made again" {
 
 test "rubbing a name out doesn't bring back the news of an earlier refusal" {
   tab = open_with(sample([4]))
-  tab.store(:local, "bells", save_of(sample([4, 4])), is_heard: false)
+  move_elsewhere(tab, [:cut(3)])
   for count in [1, 0, 0] {
     tab.click("Ring 4 lowers the hum by 20")
     expect tab.count(css(".overtaken")) == count
@@ -126,7 +113,7 @@ test "a yes takes nothing from a plan that another window has added to" {
 
 test "a yes isn't for another plan of the same size" {
   tab = open_with(sample(trial_cuts, plan: [1]))
-  tab.store(:local, "bells", save_of(sample(trial_cuts, plan: [4])), is_heard: false)
+  move_elsewhere(tab, [:rub_out(0), :pencil(3)])
   cut_plan(tab)
   expect readings(tab) == "+26 +20 +30 +39 +24" and pencilled(tab) == "0 0 0 1 0 0 0 0"
 }
@@ -156,8 +143,7 @@ test "a finished bell isn't hung unasked over a plan that the window missed" {
   var bell = sample(true_cuts)
   for tone in Tone.all { _ = bell.name(tone, 0) }
   tab = open_with(bell)
-  _ = bell.pencil(1)
-  tab.store(:local, "bells", save_of(bell), is_heard: false)
+  move_elsewhere(tab, [:pencil(1)])
   tab.click("Hang the bell")
   expect tab.count(css(".stars")) == 0 and pencilled(tab) == "0 1 0 0 0 0 0 0"
 }
@@ -188,15 +174,11 @@ test "another window's name ends the undoing of that bell alone" {
 }
 
 test "an Undo doesn't wipe out a move that the window missed" {
-  (missed, can_undo) = each(
-    (sample([4], plan: [4, 4]), false),
-    (sample([4, 4]), false),
-    (sample([4, 1], plan: [4]), true),
-  )
+  (missed, can_undo) = each<(Move, Bool)>((:pencil(3), false), (:cut(3), false), (:cut(0), true))
   tab = open_with(sample([4]))
   pencil_rings(tab, [4])
-  saved = next_save(tab, missed)
-  tab.store(:local, "bells", saved, is_heard: false)
+  move_elsewhere(tab, [missed], build: each<Build>(:current, :before_undo))
+  saved = tab.stored(:local, "bells")
   tab.click("Undo")
   expect tab.stored(:local, "bells") == saved and tab.is_enabled("Undo") == can_undo
   expect tab.is_visible("Nothing was done, since another window had changed this bell.")
@@ -205,7 +187,7 @@ test "an Undo doesn't wipe out a move that the window missed" {
 test "a missed move on another bell leaves this one's changes to undo" {
   tab = open_with(sample([4]))
   pencil_rings(tab, [4])
-  miss_moves(tab, :robin, [:name(:hum, 0)])
+  move_elsewhere(tab, [:name(:hum, 0)], mold: :robin)
   pencil_rings(tab, [4])
   for _ in 0..2 { tab.click("Undo") }
   expect pencilled(tab) == no_plan
@@ -214,7 +196,7 @@ test "a missed move on another bell leaves this one's changes to undo" {
 test "another window's change ends the undoing, though it was changed back before this one looked" {
   tab = open_with(sample([4]))
   pencil_rings(tab, [4])
-  miss_moves(tab, :wren, [:pencil(3), :rub_out(3)])
+  move_elsewhere(tab, [:pencil(3), :rub_out(3)])
 
   // The window finds out by its next move, whichever that is.
   if each(true, false) { pencil_rings(tab, [4]) }
@@ -225,8 +207,8 @@ test "another window's change ends the undoing, though it was changed back befor
 test "an older window's change ends the undoing too, though it doesn't say when it was made" {
   tab = open_with(sample([4]))
   pencil_rings(tab, [4])
-  for cuts in [2, 1] {
-    tab.store(:local, "bells", next_save(tab, sample([4], plan: List.filled(cuts, 4))))
+  for move in [Move.pencil(3), Move.rub_out(3)] {
+    move_elsewhere(tab, [move], build: :before_undo, is_heard: true)
   }
 
   expect pencilled(tab) == "0 0 0 1 0 0 0 0" and tab.is_disabled("Undo")
