@@ -78,32 +78,6 @@ test "a dismissed notice stays away, until the backup has been read and is withh
   expect has_notice(tab)
 }
 
-test "the notice is in sight however the page is scrolled, and hides no control" {
-  set_time_limit(120s)
-  tab = open_after_crash(lost_cut, health: :stalled)
-  (width, height) = each((1280, 800), (390, 800), (260, 568))
-  tab.resize(width, height)
-  wait(10s)
-  notice = tab.bounding_box(css(".unchecked"))
-  controls = tab.bounding_boxes(css(":is(header, .bench) :is(button, select, [role=button])"))
-  expect not controls.any(control => control.overlaps(notice))
-  if width == 1280 {
-    expect controls.all(control => control.y + control.height <= 800.0)
-  }
-
-  for scroll in [0.0, 2000.0] {
-    tab.scroll_by(css(".console"), 0.0, scroll)
-    box = tab.bounding_box(css(".unchecked"))
-    expect 0.0 <= box.y < 20.0 and box.height < 130.0 and box.x + box.width <= F64(width)
-  }
-
-  tab.focus("Recast")
-  while not tab.is_focused("Hear the hum alone") {
-    tab.press("shift+tab")
-    expect not tab.bounding_box(css(":focus")).overlaps(tab.bounding_box(css(".unchecked")))
-  }
-}
-
 test "the page waits ten seconds for the backup, and takes it if it comes later" {
   tab = open_after_crash(lost_cut, health: :stalled)
   wait(10s)

@@ -5,8 +5,8 @@ import ./molds { Mold }
 import ./samples { good_plan, sample, trial_cuts }
 import ./speaker { Speaker }
 import ./visits {
-  SilentSpeaker, choose_bell, cut_rings, name_rings, no_plan, open_with, pencil_rings, pencilled,
-  planned, readings, save_of, tower_readings,
+  SilentSpeaker, choose_bell, cut_rings, hum_list, name_rings, no_plan, open_with, pencil_rings,
+  pencilled, planned, readings, save_of, tower_readings,
 }
 
 with test_tabs, Speaker = SilentSpeaker {}
@@ -106,7 +106,7 @@ test "what an Undo leaves outlasts a killed browser, whose disk had the undone c
 fn survey(tab: BrowserTab, mold: Mold) -> List<Text> {
   choose_bell(tab, mold.label)
   var seen = tab.texts(css(".cents, .moved, .depth, .pencilled, .figure, .answer, .stars"))
-  if tab.is_visible("Hang the bell") { seen.push(tab.value("The ring that governs the hum")) }
+  if tab.is_visible("Hang the bell") { seen.push(tab.value(hum_list)) }
   seen
 }
 

@@ -3,7 +3,7 @@ import test_tabs { BrowserTab, css, wait }
 import ./samples { good_plan, nearly_there, sample, trial_cuts }
 import ./speaker { Speaker }
 import ./visits {
-  SilentSpeaker, choose_bell, cut_rings, name_rings, names, no_names, no_plan, open_with,
+  SilentSpeaker, choose_bell, cut_rings, hum_list, name_rings, names, no_names, no_plan, open_with,
   pencil_rings, pencilled, planned, readings,
 }
 
@@ -33,7 +33,7 @@ test "names and the pencil are undone in the order that they were changed" {
   tab.click("Ring 4 lowers the hum by 20")
   name_rings(tab, [2])
   pencil_rings(tab, [3])
-  tab.type("The ring that governs the hum", "?")
+  tab.type(hum_list, "?")
   tab.click("Undo")
   expect names(tab) == "2 0 0 0 0" and pencilled(tab) == "0 0 1 0 0 0 0 0"
   tab.click("Undo")

@@ -2,7 +2,8 @@ import test_tabs { css, wait }
 import ./samples { sample, trial_cuts }
 import ./speaker { Speaker }
 import ./visits {
-  SilentSpeaker, name_rings, names, no_plan, open_with, pencilled, planned, readings, sounds,
+  SilentSpeaker, hum_list, name_rings, names, no_plan, open_with, pencilled, planned, readings,
+  sounds,
 }
 
 with test_tabs, Speaker = SilentSpeaker {}
@@ -75,8 +76,6 @@ test "no cut is taken while copying, reading the rules or after hanging" {
   wait(1s)
   expect readings(tab) == "+52 +43 +47 +62 +51"
 }
-
-const hum_list = "The ring that governs the hum"
 
 test "after a pick in a tone's list, the keys cut, pencil and undo, and leave the name" {
   tab = open_with(sample(trial_cuts))

@@ -1,5 +1,7 @@
-// What can be seen without scrolling. These tests need layout, so they run in Chromium.
+// What's in sight, and what overlaps. These tests need layout, so they run in Chromium.
 import test_tabs { BoundingBox, BrowserTab, css, wait }
+import ./backup { Backup }
+import ./disk { FakeDisk, open_after_crash }
 import ./elsewhere { move_elsewhere }
 import ./samples { nearly_there, sample, trial_cuts }
 import ./speaker { Speaker }
@@ -17,6 +19,14 @@ fn in_sight(tab: BrowserTab, kind: Str) -> Text {
   figures = css(".console .{kind}")
   expect tab.bounding_boxes(figures).all(box => is_inside(box, 390.0, 800.0))
   tab.texts(figures).join(" ")
+}
+
+test "the page fits a phone, with Cut in reach of the notebook" {
+  tab = open_with(sample(trial_cuts))
+  tab.resize(each(320, 390), 720)
+  expect not tab.overflows_horizontally(css("html"))
+  tab.click("8 1 cut")
+  expect 600.0 < tab.bounding_box("Cut ring 8").y < 680.0
 }
 
 test "on a phone, the readings are in sight with Cut, and the plan's figures with the pencil" {
@@ -96,4 +106,69 @@ test "a hung bell's count of spare metal fits its row" {
   tab.resize(each(800, 900, 1280), 800)
   margin = tab.bounding_box(css("th", text: "Ring"))
   expect tab.bounding_boxes(css(".spare")).all(box => box.x + box.width <= margin.x + margin.width)
+}
+
+test "in a narrow window, Tab doesn't leave a tone's button hidden behind the console" {
+  tab = open_with(sample(trial_cuts))
+  tab.resize(800, 600)
+  tab.press_in("Hear it in tune", "tab")
+  expect tab.is_focused("Hear the hum alone")
+  expect not tab.bounding_box("Hear the hum alone").overlaps(tab.bounding_box(css(".console")))
+}
+
+test "every control on the bench is in sight when Tab reaches it" {
+  set_time_limit(120s)
+
+  // This bell is sweet and ring 1 is warned of, which makes the console tall.
+  tab = open_with(sample(nearly_there))
+  (width, height) = each((320, 568), (800, 600), (1024, 500))
+  tab.resize(width, height)
+  tab.focus(css("[role=tabpanel]"))
+  while not tab.is_focused("Hang the bell") {
+    tab.press("tab")
+    focused = tab.bounding_box(css(":focus"))
+    expect 0.0 < focused.y + focused.height / 2.0 < F64(height)
+    expect not focused.overlaps(tab.bounding_box(css(".console")))
+      or tab.count(css(".console :focus")) == 1
+  }
+}
+
+test "the plan's buttons are in sight when Tab reaches them, above the tallest console" {
+  tab = open_with(sample(nearly_there, plan: [1]))
+  (width, height) = each((320, 568), (800, 600))
+  tab.resize(width, height)
+  tab.focus("Hang the bell")
+  for label in ["Hear the plan", "Cut the plan", "Rub out the plan"] {
+    tab.press("tab")
+    focused = tab.bounding_box(label)
+    expect tab.is_focused(label) and 0.0 < focused.y < F64(height)
+    expect not focused.overlaps(tab.bounding_box(css(".console")))
+  }
+}
+
+test "the notice is in sight however the page is scrolled, and hides no control"
+    with Backup = FakeDisk {} {
+  set_time_limit(120s)
+  tab = open_after_crash([], health: :stalled)
+  (width, height) = each((1280, 800), (390, 800), (260, 568))
+  tab.resize(width, height)
+  wait(10s)
+  notice = tab.bounding_box(css(".unchecked"))
+  controls = tab.bounding_boxes(css(":is(header, .bench) :is(button, select, [role=button])"))
+  expect not controls.any(control => control.overlaps(notice))
+  if width == 1280 {
+    expect controls.all(control => control.y + control.height <= 800.0)
+  }
+
+  for scroll in [0.0, 2000.0] {
+    tab.scroll_by(css(".console"), 0.0, scroll)
+    box = tab.bounding_box(css(".unchecked"))
+    expect 0.0 <= box.y < 20.0 and box.height < 130.0 and box.x + box.width <= F64(width)
+  }
+
+  tab.focus("Recast")
+  while not tab.is_focused("Hear the hum alone") {
+    tab.press("shift+tab")
+    expect not tab.bounding_box(css(":focus")).overlaps(tab.bounding_box(css(".unchecked")))
+  }
 }

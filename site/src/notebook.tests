@@ -1,11 +1,11 @@
 import test_tabs { BrowserTab, css }
 import ./samples { good_plan, nearly_there, sample, trial_cuts }
 import ./speaker { Speaker }
-import ./visits { SilentSpeaker, cut_rings, no_plan, open_with, pencil_rings, pencilled, readings }
+import ./visits {
+  SilentSpeaker, cut_rings, hum_list, no_plan, open_with, pencil_rings, pencilled, readings,
+}
 
 with test_tabs, Speaker = SilentSpeaker {}
-
-const hum_field = "The ring that governs the hum"
 
 fn figures(tab: BrowserTab, number: Int) -> Text {
   tab.texts(css(".figure"))[5 * (number - 1)..5 * number].join(" ")
@@ -33,21 +33,21 @@ test "a row's number chooses its ring" {
 test "circling a figure names its ring, and can be moved or rubbed out" {
   tab = open_with(sample(trial_cuts))
   tab.click("Ring 8 lowers the hum by 3")
-  expect tab.value(hum_field) == "8"
+  expect tab.value(hum_list) == "8"
   tab.click("Ring 4 lowers the hum by 20")
   tab.click("Ring 1 lowers the prime by 16")
   expect circled(tab) == ["−16", "−20"]
   tab.click("Ring 4 lowers the hum by 20")
-  expect circled(tab) == ["−16"] and tab.value(hum_field) == "0"
+  expect circled(tab) == ["−16"] and tab.value(hum_list) == "0"
   expect readings(tab) == "+26 +20 +30 +39 +24"
 }
 
 test "picking a ring from the list circles its figure, and is remembered" {
   tab = open_with(sample(trial_cuts))
-  tab.type(hum_field, "8")
+  tab.type(hum_list, "8")
   tab.reload()
   expect circled(tab) == ["−3"]
-  tab.type(hum_field, "?")
+  tab.type(hum_list, "?")
   expect circled(tab).is_empty()
 }
 

@@ -7,7 +7,9 @@ import ./elsewhere { after_moves }
 import ./samples { sample, trial_cuts }
 import ./speaker { Speaker }
 import ./tower { Move, tower_in }
-import ./visits { SilentSpeaker, cut_rings, has_notice, names, no_names, open_with, readings }
+import ./visits {
+  SilentSpeaker, cut_rings, has_notice, hum_list, names, no_names, open_with, readings,
+}
 
 with test_tabs, Speaker = SilentSpeaker {}, Backup = FakeDisk {}
 
@@ -245,5 +247,5 @@ test "no bells in the save or its backup are replaced by bells with fewer moves"
   expect not has_notice(tab)
 
   named = tower_in(saved)?.bell(:wren).guess(:hum)
-  expect tab.value("The ring that governs the hum") == "{named.map(ring => ring + 1) else 0}"
+  expect tab.value(hum_list) == "{named.map(ring => ring + 1) else 0}"
 }

@@ -1,4 +1,4 @@
-import test_tabs { BrowserTab, css, open_tab, wait }
+import test_tabs { css, wait }
 import ./samples { good_plan, nearly_there, sample, trial_cuts, true_cuts }
 import ./speaker { Speaker }
 import ./visits {
@@ -149,31 +149,6 @@ test "a hung bell can only be listened to, and recasting it takes its stars, cut
   for label in ["Recast", "Melt it down"] { tab.click(label) }
   tab.reload()
   expect tab.count(css(".stars, .shaved")) == 0 and names(tab) == no_names
-}
-
-test "a yes doesn't melt a bell that another window has put on the lathe since" {
-  tab = open_with(sample(trial_cuts))
-  choose_bell(tab, "Robin")
-  other = open_tab("/")
-  tab.click("Recast")
-  choose_bell(other, "Wren")
-  wait(1s)
-  tab.click("Melt it down")
-  expect tab.texts(css("[aria-selected=true] .name")) == ["Robin"]
-  expect readings(tab) != "+52 +43 +47 +62 +51"
-  choose_bell(tab, "Wren")
-  expect readings(tab) == "+26 +20 +30 +39 +24"
-}
-
-test "a yes doesn't hang a bell that another window has put on the lathe since" {
-  tab = open_with(sample([], mold: :robin))
-  other = open_tab("/")
-  tab.click("Hang the bell")
-  choose_bell(other, "Wren")
-  wait(1s)
-  tab.click("Hang it anyway")
-  choose_bell(tab, "Robin")
-  expect tab.is_visible("Robin rings sour") and tab.count(css(".stars")) == 1
 }
 
 test "the tower's stars are added up once the last bell is hung" {

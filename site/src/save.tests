@@ -4,7 +4,7 @@ import ./molds { Mold }
 import ./samples { sample, trial_cuts }
 import ./speaker { Speaker }
 import ./visits {
-  SilentSpeaker, cut_rings, has_notice, open_with, readings, sounds, tower_readings,
+  SilentSpeaker, choose_bell, cut_rings, has_notice, open_with, readings, sounds, tower_readings,
 }
 
 with test_tabs, Speaker = SilentSpeaker {}
@@ -19,6 +19,37 @@ fn cents(tab: BrowserTab) -> List<Int> { numbers(tab.texts(css(".cents"))) }
 fn less_first_ring(tab: BrowserTab, before: [Int]) -> List<Int> {
   figures = numbers(tab.texts(css(".figure"))[..5])
   List.filled_by(5, tone => before[tone] + figures[tone])
+}
+
+test "each bell keeps its own cuts, and a reload doesn't put metal back" {
+  tab = open_tab("/")
+  tab.click("Cut ring 1")
+  choose_bell(tab, "Heron")
+  expect tab.count(css(".shaved")) == 0
+  tab.click("Choose ring 7")
+  tab.click("Cut ring 7")
+  tab.reload()
+  expect tab.texts(css("[aria-selected=true] .name")) == ["Heron"]
+  expect tab.texts(css(".shaved")) == ["7"]
+  choose_bell(tab, "Wren")
+  expect tab.texts(css(".shaved")) == ["1"]
+}
+
+test "a damaged save gives fresh bells" {
+  tab = open_tab("/")
+  damaged = each("nonsense", `{"bells":[]}`)
+  tab.store(:local, "bells", damaged, is_heard: false)
+  tab.store_file("bells", damaged.bytes)
+  tab.reload()
+  tab.click("Cut ring 1")
+  expect tab.texts(css(".shaved")) == ["1"]
+}
+
+test "the game goes on when the browser won't save it" {
+  tab = open_with(sample([]))
+  tab.set_storage_full(true)
+  cut_rings(tab, [4, 4])
+  expect readings(tab) == "+12 +35 +47 +62 +51"
 }
 
 test "the first five bells outlast a reload, though no move was made" {
@@ -149,7 +180,7 @@ test "a bell that's been shown changes only by a cut, in every window" (start: L
       :open_window => tabs.push(open_tab("/"))
       :reload => tab.reload()
       :choose(mold) => {
-        visits.choose_bell(tab, mold.label)
+        choose_bell(tab, mold.label)
         on_lathe = mold
       }
       :cut => {

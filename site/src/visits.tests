@@ -61,6 +61,8 @@ pub fn pencilled(tab: BrowserTab) -> Text { tab.texts(css(".pencilled")).join(" 
 
 pub const no_plan = "0 0 0 0 0 0 0 0"
 
+pub const hum_list = "The ring that governs the hum"
+
 pub fn name_rings(tab: BrowserTab, numbers: [Int]) {
   for i, number in numbers {
     tab.type("The ring that governs the {Tone.all[i].name}", "{number}")

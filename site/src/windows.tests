@@ -12,6 +12,16 @@ import ./visits {
 
 with test_tabs, Speaker = SilentSpeaker {}
 
+test "two windows work on the same bell, and neither undoes the other's cut" {
+  (first, second) = (open_tab("/"), open_tab("/"))
+  second.click("Choose ring 2")
+  first.click("Cut ring 1")
+  second.click("Cut ring 2")
+  wait(1s)
+  expect first.texts(css(".shaved")) == ["1", "2"]
+  expect second.texts(css(".shaved")) == ["1", "2"]
+}
+
 test "a yes doesn't hang a bell that another window has cast since" {
   tab = open_with(sample(trial_cuts))
   other = open_tab("/")
@@ -85,6 +95,31 @@ test "a ninth cut isn't blamed on another window" {
   tab = open_with(sample([1; 8]))
   tab.press("c")
   expect tab.count(css(".overtaken")) == 0
+}
+
+test "a yes doesn't melt a bell that another window has put on the lathe since" {
+  tab = open_with(sample(trial_cuts))
+  choose_bell(tab, "Robin")
+  other = open_tab("/")
+  tab.click("Recast")
+  choose_bell(other, "Wren")
+  wait(1s)
+  tab.click("Melt it down")
+  expect tab.texts(css("[aria-selected=true] .name")) == ["Robin"]
+  expect readings(tab) != "+52 +43 +47 +62 +51"
+  choose_bell(tab, "Wren")
+  expect readings(tab) == "+26 +20 +30 +39 +24"
+}
+
+test "a yes doesn't hang a bell that another window has put on the lathe since" {
+  tab = open_with(sample([], mold: :robin))
+  other = open_tab("/")
+  tab.click("Hang the bell")
+  choose_bell(other, "Wren")
+  wait(1s)
+  tab.click("Hang it anyway")
+  choose_bell(tab, "Robin")
+  expect tab.is_visible("Robin rings sour") and tab.count(css(".stars")) == 1
 }
 
 test "a yes shows the verdict on its own bell, though another window has chosen a different one" {
