@@ -3,7 +3,7 @@
 import assert from "node:assert/strict";
 import { test } from "node:test";
 import { inPage } from "./support/chromium.mjs";
-import { saveWith } from "./support/samples.mjs";
+import { tried } from "./support/samples.mjs";
 
 // Runs in the page, and returns ring 1's pencilled cuts after each Undo that it allows.
 async function undoAll(count) {
@@ -22,6 +22,5 @@ async function undoAll(count) {
 }
 
 test("a thousand changes are all undone, one at a time", async () => {
-  const saved = saveWith("wren", { depths: [1, 1, 1, 1, 1, 1, 1, 1] });
-  assert.equal(await inPage(saved, undoAll, 1000), "10".repeat(500));
+  assert.equal(await inPage(tried, undoAll, 1000), "10".repeat(500));
 });

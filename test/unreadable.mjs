@@ -17,17 +17,11 @@ const won = ["0 0 0 0 0", "★★★", ""];
 const look = (tab) => tab.run(texts, ".cents", ".stars", ".unchecked p");
 const noticeGoes = (tab) => tab.run(() => until("main:not(:has(.unchecked))"));
 
-async function crash(browser, profile) {
-  await sleep(3000);
-  await browser.kill();
-  return launch(profile);
-}
-
 // Returns the next browser. Chromium may have had time to write the save, so that's put back.
 async function winAndCrash(profile) {
   const browser = launch(profile);
   await (await browser.open(tried)).run(press, ...winningPresses);
-  const next = await crash(browser, profile);
+  const next = await browser.crash();
   await next.tamper(`localStorage.bells = ${JSON.stringify(JSON.stringify(tried.bells))}`);
   return next;
 }
@@ -93,7 +87,7 @@ describe("a backup that can't be read", { concurrency: true }, () => {
     await tab.run(press, "Cut ring 1");
 
     // Without the save, the cut can only come from the backup.
-    const next = await crash(browser, "damaged");
+    const next = await browser.crash();
     await next.tamper("localStorage.clear()");
     assert.deepEqual(await look(await next.open()), ["+26 +4 +30 +36 +24", "", ""]);
   });
@@ -106,7 +100,7 @@ describe("a backup that can't be read", { concurrency: true }, () => {
     const cut = await look(first);
     assert.equal(cut[2], "");
 
-    const next = await crash(browser, "refused");
+    const next = await browser.crash();
     await next.tamper("localStorage.clear()");
     const tab = await next.open(null, () => {
       indexedDB.open = () => {

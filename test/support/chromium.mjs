@@ -7,6 +7,7 @@ import { createServer } from "node:http";
 import { tmpdir } from "node:os";
 import { extname, join } from "node:path";
 import { after } from "node:test";
+import { setTimeout as sleep } from "node:timers/promises";
 
 const contentTypes = { ".html": "text/html", ".js": "text/javascript", ".svg": "image/svg+xml" };
 
@@ -155,8 +156,15 @@ export function launch(profile) {
     await exited;
   }
 
+  // Kills it a second later than README.md says that a move is safe, and returns the next browser.
+  async function crash() {
+    await sleep(3000);
+    await kill();
+    return launch(profile);
+  }
+
   browsers.push({ kill });
-  return { open, tamper, kill, folder };
+  return { open, tamper, kill, crash, folder };
 }
 
 let shared;

@@ -22,15 +22,19 @@ export const impostor = {
   ],
 };
 
-// A tower of uncut sample bells, but for these fields, with this mold's bell on the lathe.
+// What local storage holds for a tower of uncut sample bells, but for these fields, with this mold's
+// bell on the lathe.
 export function saveWith(onLathe, fields = {}) {
   const bells = ["wren", "robin", "curlew", "heron", "bittern"].map((mold) => ({
     mold,
     casting: sample,
     ...fields,
   }));
-  return { tower: { bells }, mold: onLathe };
+  return { bells: { bells }, mold: onLathe };
 }
 
+// The same save, under the key that older builds used.
+export const underOlderKey = ({ bells, ...rest }) => ({ tower: bells, ...rest });
+
 // Wren has had one cut from each ring, and reads +26 +20 +30 +39 +24.
-export const tried = { bells: saveWith("wren", { depths: [1, 1, 1, 1, 1, 1, 1, 1] }).tower };
+export const tried = saveWith("wren", { depths: [1, 1, 1, 1, 1, 1, 1, 1] });
