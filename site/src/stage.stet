@@ -4,15 +4,7 @@ import ./casting { Ring, ring_count }
 import ./laws { a_flat_tone_is_for_good, after_cut, the_gauges_are_right }
 import ./tones { Tone }
 
-pub type Stage =
-  | fresh
-  | trying
-  | tuning
-  | worn
-  | at_risk(List<Tone>)
-  | spoiled(List<Tone>)
-  | naming
-  | finished
+pub type Stage = fresh | trying | tuning | worn | at_risk | spoiled(List<Tone>) | naming | finished
 
 pub fn stage(bell: Bell, chosen: Ring) -> Stage {
   spec is_spoiled = any tone: Tone { bell.tuning(tone) == :flat }
@@ -26,11 +18,8 @@ pub fn stage(bell: Bell, chosen: Ring) -> Stage {
 
   spec needs_cuts = not is_spoiled and not bell.is_sweet()
   claim (result == :worn) == (needs_cuts and not bell.can_cut(chosen))
-  claim (result is :at_risk(_))
+  claim (result == :at_risk)
     == (needs_cuts and any tone: Tone { is_known_to_go_flat(bell, chosen, tone) })
-  claim if result is :at_risk(tones) {
-    every tone: Tone { tones.has(tone) == is_known_to_go_flat(bell, chosen, tone) }
-  }
 
   claim if result is :fresh | :trying | :tuning {
     (result == :fresh) == (every ring in 0..ring_count { bell.depths[ring] == 0 })
@@ -42,9 +31,7 @@ pub fn stage(bell: Bell, chosen: Ring) -> Stage {
   if bell.is_finished() { return :finished }
   if bell.is_sweet() { return :naming }
   if not bell.can_cut(chosen) { return :worn }
-
-  endangered = tones_at_risk(bell, chosen)
-  if not endangered.is_empty() { return :at_risk(endangered) }
+  if not tones_at_risk(bell, chosen).is_empty() { return :at_risk }
   if bell.cut_count() == 0 { return :fresh }
   if bell.untried_count() > 0 { :trying } else { :tuning }
 }

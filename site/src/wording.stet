@@ -3,7 +3,7 @@ import ./bell { Bell }
 import ./casting { Ring }
 import ./founder { Advice }
 import ./outcome { outcome }
-import ./stage { is_known_to_go_flat, stage, tones_at_risk }
+import ./stage { Stage, is_known_to_go_flat, stage, tones_at_risk }
 import ./tones { Tone }
 
 // Joins words as in "hum, prime and quint".
@@ -47,29 +47,38 @@ pub fn remarks(bell: Bell, chosen: Ring, advice: Advice?) -> Text {
     result.ends_with(warning(chosen, tones_at_risk(bell, chosen)))
   }
 
-  words = if advice is some(said) { founders_words(said) } else { guidance(bell, chosen) }
-  endangered = tones_at_risk(bell, chosen)
-  if endangered.is_empty() or stage(bell, chosen) is :spoiled(_) { return words }
+  now = stage(bell, chosen)
+  var sentences = List<Text>()
+  if advice is some(said) {
+    sentences.push(founders_words(said))
+  } else if guidance(bell, chosen, now) is some(words) {
+    sentences.push(words)
+  }
 
-  // While the bell still needs cuts, the warning is all the guidance that there is.
-  caution = warning(chosen, endangered)
-  if words == caution { words } else { "{words} {caution}" }
+  // A bell that has a flat tone already is past warning.
+  endangered = tones_at_risk(bell, chosen)
+  if not endangered.is_empty() and now is not :spoiled(_) {
+    sentences.push(warning(chosen, endangered))
+  }
+
+  sentences.join(" ")
 }
 
 fn warning(ring: Ring, tones: [Tone]) -> Text {
   "Careful! Another cut from ring {ring + 1} would take the {names(tones)} flat for good."
 }
 
-// What the player should know or do next.
-fn guidance(bell: Bell, chosen: Ring) -> Text {
-  match stage(bell, chosen) {
+// What the player should know or do next. While a bell that still needs cuts is at risk, the
+// warning says all that there is to say.
+fn guidance(bell: Bell, chosen: Ring, now: Stage) -> Text? {
+  match now {
     :fresh => "{bell.mold.label} is fresh from the mold. Strike it to hear its five tones clash, "
       + "then cut a ring and see which of them move."
     :trying => "{bell.untried_count().with_noun("ring", "rings")} left to try. {trial_note(bell)}"
     :tuning => "Now bring every tone down into the green. Each ring drags other tones with it, "
       + "so leave room for the cuts to come."
     :worn => "Ring {chosen + 1} is too thin to cut again."
-    :at_risk(tones) => warning(chosen, tones)
+    :at_risk => none
     :spoiled(tones) => "The {names(tones)} went flat, and no cut can raise a tone. "
       + "Name the rings and hang it sour, or recast it."
     :naming => "That's a sweet chord! Now name the ring that governs each tone, in the notebook."
