@@ -34,6 +34,7 @@ pub live advice: Advice? = if @consultation is some((heard, said))
 
 pub live is_cut_advised = @advice is some(said) and said.ring() is not none
 
+// Puts a bell on a clear lathe, which is stopped, with ring 1 chosen.
 pub fn choose_bell(mold: Mold) {
   cut.stop()
   turn_lathe_for_plan.stop()
@@ -41,6 +42,11 @@ pub fn choose_bell(mold: Mold) {
   choose_ring(0)
   @strikes = 0
   moves.forget_overtaking()
+}
+
+// If the bell is still on the lathe, this leaves all as it is, including the chosen ring.
+pub fn return_to_bell(mold: Mold) {
+  if @bell.mold != mold { choose_bell(mold) }
 }
 
 pub fn choose_ring(ring: Ring) {

@@ -1,4 +1,5 @@
-// The moves that ask for a yes first.
+// The moves that ask for a yes first. While a question is open, another window may change the bell or
+// choose a different one. So each move notes the bell before it asks, and goes back to it after a yes.
 import widgets/dialog
 import ./bell { Bell }
 import ./foundry
@@ -15,14 +16,14 @@ fn agrees_to_cut(seen: Bell) -> Bool {
   )
 }
 
-// While a question is open, another window may change the bell or choose a different one. So this,
-// `hang` and `recast` note the bell first, and go back to it after a yes.
 pub action cut_plan() {
   skip if running
 
   seen = foundry.bell
   if not await agrees_to_cut(seen) { return }
-  if foundry.bell.mold != seen.mold { foundry.choose_bell(seen.mold) }
+
+  // The work on this bell goes on, so the player keeps their place.
+  foundry.return_to_bell(seen.mold)
   if not moves.apply(seen, :cut_plan) { return }
   foundry.turn_lathe_for_plan()
 
@@ -44,6 +45,8 @@ pub action hang() {
 
   seen = foundry.bell
   if (seen.has_plan() or not seen.is_finished()) and not await agrees_to_hang(seen) { return }
+
+  // The work on this bell is over, so the lathe is stopped and cleared even if it's still there.
   foundry.choose_bell(seen.mold)
   if not moves.apply(seen, :hang) { return }
   foundry.strike()
@@ -68,6 +71,8 @@ pub action recast() {
 
   seen = foundry.bell
   if not await agrees_to_melt(seen) { return }
+
+  // The new bell starts on a clear lathe, as any that's just been chosen does.
   foundry.choose_bell(seen.mold)
   if moves.recast(seen) { foundry.strike() }
 }
