@@ -14,8 +14,12 @@ const no_cuts: Cuts = [0; ring_count]
 // All that's in pencil, which is all that an Undo can change.
 pub data Marks { plan: Cuts, guesses: [Ring?; tone_count] }
 
-// `plan` has the cuts that are only pencilled in. If the latest cuts were a plan's, they're in
-// `last_plan`, and there's no `last_cut`.
+// `plan` has the cuts that are only pencilled in.
+//
+// The latest cuts are saved in two fields, and read by `latest_cuts`. `last_plan` could hold a
+// single cut too, but `last_cut` is all that a build from before the pencil writes or reads, and
+// such a build may share the save. So a single cut goes there, a plan's go in `last_plan`, and each
+// empties the other.
 pub type Bell {
   pub readonly mold: Mold,
   casting: Casting,
@@ -163,12 +167,19 @@ proof fn the_fall_adds_up(bell: Bell, cuts: Cuts, depths: Cuts, tone: Tone) {
   claim bell.cents_at(depths, tone) == bell.cents(tone) - bell.measured_fall(cuts, tone)
 }
 
-// How far the latest cut, or the whole of the latest plan, lowered this tone.
-pub fn Bell.last_move(self, tone: Tone) -> Int {
-  ring = @last_cut else return @measured_fall(@last_plan, tone)
+// The latest cut, or the whole of the latest plan.
+fn Bell.latest_cuts(self) -> Cuts {
+  ring = @last_cut else return @last_plan
+  var cuts = no_cuts
+  cuts[ring] = 1
+  cuts
+}
 
-  // A damaged save may name a ring that was never cut.
-  @measured(ring, tone) else 0
+// How far the latest cuts lowered this tone.
+pub fn Bell.last_move(self, tone: Tone) -> Int {
+  claim if @last_cut is some(ring) and @depths[ring] > 0 { result == @drop(ring, tone) }
+
+  @measured_fall(@latest_cuts(), tone)
 }
 
 // Where one more cut would leave a tone, if the ring has been measured and can still be cut.

@@ -1,5 +1,6 @@
-// The moves that ask for a yes first. While a question is open, another window may change the bell or
-// choose a different one. So each move notes the bell before it asks, and goes back to it after a yes.
+// The moves that ask for a yes first. While a question is open, another window may change the bell
+// or choose a different one. So each move notes the bell before it asks, and goes back to it after
+// a yes.
 import widgets/dialog
 import ./bell { Bell }
 import ./foundry
