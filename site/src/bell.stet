@@ -137,6 +137,17 @@ pub fn Bell.cut(edit self, ring: Ring) -> Bool {
   true
 }
 
+// A copy of the bell after one more cut, for the founder to imagine and for claims to speak of.
+pub fn after_cut(take bell: Bell, ring: Ring) -> Bell {
+  claim every tone: Tone {
+    (old bell).cents(tone) - result.cents(tone)
+      == if (old bell).can_cut(ring) { (old bell).drop(ring, tone) } else { 0 }
+  }
+
+  _ = bell.cut(ring)
+  bell
+}
+
 // How far a cut from this ring lowers this tone, which is only known once the ring has been cut.
 pub fn Bell.measured(self, ring: Ring, tone: Tone) -> Int? {
   claim (result is none) == (@depths[ring] == 0)
@@ -176,7 +187,7 @@ fn Bell.latest_cuts(self) -> Cuts {
 }
 
 // How far the latest cuts lowered this tone.
-pub fn Bell.last_move(self, tone: Tone) -> Int {
+pub fn Bell.last_fall(self, tone: Tone) -> Int {
   claim if @last_cut is some(ring) and @depths[ring] > 0 { result == @drop(ring, tone) }
 
   @measured_fall(@latest_cuts(), tone)

@@ -50,9 +50,9 @@ test "a plan is cut all at once, and a later cut's fall is its own" {
   var bell = sample(trial_cuts, plan: good_plan)
   expect bell.cut_plan() and not bell.cut_plan()
   expect bell.depths == [2, 1, 3, 2, 1, 2, 1, 3] and chord(bell) == [0, 0, 0, 0, 0]
-  expect Tone.all.map(tone => bell.last_move(tone)) == [26, 20, 30, 39, 24]
+  expect Tone.all.map(tone => bell.last_fall(tone)) == [26, 20, 30, 39, 24]
   expect bell.cut(1)
-  expect Tone.all.map(tone => bell.last_move(tone)) == [2, 0, 0, 0, 4]
+  expect Tone.all.map(tone => bell.last_fall(tone)) == [2, 0, 0, 0, 4]
 }
 
 test "an earlier plan and names are put back, and the metal isn't" {

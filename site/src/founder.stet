@@ -1,7 +1,6 @@
 // The founder cast the bell, so she knows its rings, and can say how to get the best from it.
-import ./bell { Bell }
+import ./bell { Bell, after_cut }
 import ./casting { Depth, Ring, max_depth, ring_count }
-import ./laws { after_cut }
 import ./tones { Tone, tone_count }
 
 part proofs/founder
@@ -21,7 +20,8 @@ const rings: [Ring; ring_count] = [0, 1, 2, 3, 4, 5, 6, 7]
 
 type Chord = [Int; tone_count]
 
-// How far from true she's willing to leave a tone.
+// How far from true she's willing to leave a tone. That's 0 if she can get it, or else the mold's
+// tolerance.
 type Margin = Int where 0 <= it <= 10
 
 // What one cut from a ring does, and how many more it can take.
@@ -81,20 +81,20 @@ pub fn after_following(first: Bell) -> Bell {
 fn next_cut(bell: Bell, margin: Margin) -> Ring? {
   proved require margin <= bell.mold.tolerance and not bell.ends_within(bell.depths, margin)
 
-  route = try plan(bell, margin)
+  route = try route_within(bell, margin)
   deepest = rings.max_by(ring => route[ring]) else panic("a bell has rings")
   proof deepest_cut_keeps_the_goal(bell, route, deepest, margin)
   deepest
 }
 
-fn plan(bell: Bell, tolerance: Margin) -> List<Int>? {
+fn route_within(bell: Bell, margin: Margin) -> List<Int>? {
   claim if result is some(route) { route.size == ring_count }
-  claim if not bell.is_hung and result is some(route) { leads_within(bell, route, tolerance) }
-  claim if not bell.is_hung and result is none { not bell.can_end_within(tolerance) }
+  claim if not bell.is_hung and result is some(route) { leads_within(bell, route, margin) }
+  claim if not bell.is_hung and result is none { not bell.can_end_within(margin) }
 
   reserves = rings.map(ring => reserve(bell, ring))
-  proof routes_are_cuts(bell, chord(bell), reserves, tolerance)
-  find_route(chord(bell), reserves, tolerance)
+  proof routes_are_cuts(bell, chord(bell), reserves, margin)
+  find_route(chord(bell), reserves, margin)
 }
 
 fn chord(bell: Bell) -> Chord {
@@ -125,63 +125,63 @@ fn reserve(bell: Bell, ring: Ring) -> Reserve {
   Reserve { drops: minus(chord(bell), chord(imagined)), cuts_left: max_depth - bell.depths[ring] }
 }
 
-// How many cuts from each of these rings bring every tone within the tolerance, if any number will.
-fn find_route(cents: Chord, reserves: [Reserve], tolerance: Margin) -> List<Int>? {
+// How many cuts from each of these rings bring every tone within the margin, if any number will.
+fn find_route(cents: Chord, reserves: [Reserve], margin: Margin) -> List<Int>? {
   proved require is_possible(cents) and reserves.size <= ring_count
-  claim if result is some(route) { is_route(route, cents, reserves, tolerance) }
-  claim if result is none { has_no_route(cents, reserves, tolerance) }
+  claim if result is some(route) { is_route(route, cents, reserves, margin) }
+  claim if result is none { has_no_route(cents, reserves, margin) }
 
-  if is_out_of_reach(cents, reserves, tolerance) { return none }
+  if is_out_of_reach(cents, reserves, margin) { return none }
   first = reserves.first() else return List<Int>()
   for cuts in 0..=first.cuts_left {
-    invariant needs_at_least(cuts, cents, reserves, tolerance)
+    invariant needs_at_least(cuts, cents, reserves, margin)
 
     lowered = minus(cents, first.drops, times: cuts)
-    if find_route(lowered, reserves[1..], tolerance) is some(rest) { return [cuts] + rest }
+    if find_route(lowered, reserves[1..], margin) is some(rest) { return [cuts] + rest }
   }
 
   none
 }
 
 // Whether a tone is flat already, or would still be sharp if each ring took all its safe cuts.
-fn is_out_of_reach(cents: Chord, reserves: [Reserve], tolerance: Margin) -> Bool {
+fn is_out_of_reach(cents: Chord, reserves: [Reserve], margin: Margin) -> Bool {
   proved require is_possible(cents) and reserves.size <= ring_count
-  claim if result { has_no_route(cents, reserves, tolerance) }
-  claim if reserves.is_empty() and not result { is_route([], cents, reserves, tolerance) }
+  claim if result { has_no_route(cents, reserves, margin) }
+  claim if reserves.is_empty() and not result { is_route([], cents, reserves, margin) }
 
-  proof no_route_starts_flat(cents, reserves, tolerance)
-  if cents.any(now => now < -tolerance) { return true }
+  proof no_route_starts_flat(cents, reserves, margin)
+  if cents.any(now => now < -margin) { return true }
 
   var lowest = cents
   for i, ring in reserves {
     // No route's cuts from the rings so far take a tone any lower.
-    invariant is_floor(lowest, i, cents, reserves, tolerance)
+    invariant is_floor(lowest, i, cents, reserves, margin)
     invariant every tone in 0..tone_count {
-      cents[tone] >= lowest[tone] >= -tolerance - i * max_depth * 22
+      cents[tone] >= lowest[tone] >= -margin - i * max_depth * 22
     }
 
-    cuts = ring.safe_cuts(cents, tolerance)
+    cuts = ring.safe_cuts(cents, margin)
     spec before = lowest
     lowest = minus(lowest, ring.drops, times: cuts)
-    proof floor_sinks(before, lowest, i, cuts, cents, reserves, tolerance)
+    proof floor_sinks(before, lowest, i, cuts, cents, reserves, margin)
   }
 
-  lowest.any(now => now > tolerance)
+  lowest.any(now => now > margin)
 }
 
 // The most cuts that this ring alone can take before a tone goes flat. Counting just those, and not
 // all that are left, is what keeps the search quick.
-fn Reserve.safe_cuts(self, cents: Chord, tolerance: Margin) -> Int {
+fn Reserve.safe_cuts(self, cents: Chord, margin: Margin) -> Int {
   proved require is_possible(cents)
-  proved require every tone in 0..tone_count { cents[tone] >= -tolerance }
+  proved require every tone in 0..tone_count { cents[tone] >= -margin }
   claim 0 <= result <= @cuts_left
   claim every count in 0..=@cuts_left {
-    if is_safe(self, count, cents, tolerance) { count <= result }
+    if is_safe(self, count, cents, margin) { count <= result }
   }
 
   var cuts = @cuts_left
   for tone, drop in @drops {
-    if drop > 0 { cuts = min(cuts, (cents[tone] + tolerance) / drop) }
+    if drop > 0 { cuts = min(cuts, (cents[tone] + margin) / drop) }
   }
 
   cuts

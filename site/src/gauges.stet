@@ -1,4 +1,4 @@
-// A gauge for each tone: where it is, how far the last cut moved it, and where the next cut or the
+// A gauge for each tone: where it is, how far it last fell, and where the next cut or the
 // whole plan would take it.
 import icons { Icon }
 import ./bell { Bell, tuning_of }
@@ -38,7 +38,7 @@ pub view Readout(bell: Bell) {
 }
 
 view Gauge(bell: Bell, tone: Tone) {
-  moved = bell.last_move(tone)
+  fall = bell.last_fall(tone)
 
   <div
     class="gauge tone-{tone.name} is-{bell.tuning(tone).name}"
@@ -58,7 +58,7 @@ view Gauge(bell: Bell, tone: Tone) {
     <strong class="cents">{signed(bell.cents(tone))}</strong>
     <span class="tuning">{bell.tuning(tone).name}</span>
     <span class="moved">
-      if moved > 0 { "fell {moved}" }
+      if fall > 0 { "fell {fall}" }
     </span>
     <span class="plan-line">
       if bell.has_plan() { <PlannedFigure bell={bell} tone={tone}/> }
@@ -79,7 +79,7 @@ view Track(bell: Bell, tone: Tone) {
 
   <div class="track">
     <Stretch class="target" bell={bell} from={-tolerance} to={tolerance}/>
-    <Stretch class="trail" bell={bell} from={cents} to={cents + bell.last_move(tone)}/>
+    <Stretch class="trail" bell={bell} from={cents} to={cents + bell.last_fall(tone)}/>
     <div class="needle" style.bottom="{height(bell, cents)}%"></div>
     if bell.forecast(foundry.chosen_ring, tone) is some(next) and next != cents {
       <div

@@ -31,7 +31,8 @@ view Controls(bell: Bell) {
     <button on.click={foundry.strike()}><Icon name={icons.gavel}/>"Strike"</button>
     <button on.click={foundry.hear_in_tune()}><Icon name={icons.ear}/>"Hear it in tune"</button>
 
-    // This is far from where Cut will appear, so that a double click can't cut the next bell.
+    // This comes last and Cut comes first, to keep a double click from cutting the next bell. On a
+    // small phone that's scrolled, Cut can still appear just here.
     if bell.is_hung and save.tower.next_to_tune() is some(next) {
       <button class="main primary" on.click={foundry.choose_bell(next)}>
         "On to {next.label}"

@@ -1,5 +1,5 @@
 // The rules of the game that take more than one call to state. Nothing here runs in the page.
-import ./bell { Bell }
+import ./bell { Bell, after_cut }
 import ./casting { Casting, Depth, Ring, max_depth, ring_count }
 import ./molds { Mold }
 import ./score
@@ -69,16 +69,6 @@ proof fn spare_metal_keeps_it_sharp(
   claim casting.sharpness(depths, tone) >= casting.drop(ring, tone)
 }
 
-pub fn after_cut(take bell: Bell, ring: Ring) -> Bell {
-  claim every tone: Tone {
-    (old bell).cents(tone) - result.cents(tone)
-      == if (old bell).can_cut(ring) { (old bell).drop(ring, tone) } else { 0 }
-  }
-
-  _ = bell.cut(ring)
-  bell
-}
-
 pub proof fn no_cut_raises_a_tone(bell: Bell, ring: Ring, tone: Tone) {
   claim after_cut(bell, ring).cents(tone) <= bell.cents(tone)
 }
@@ -107,7 +97,7 @@ pub proof fn the_gauges_are_right(bell: Bell, ring: Ring, tone: Tone) {
   require bell.can_cut(ring)
 
   spec after = after_cut(bell, ring)
-  claim after.last_move(tone) == bell.cents(tone) - after.cents(tone)
+  claim after.last_fall(tone) == bell.cents(tone) - after.cents(tone)
   claim if bell.depths[ring] > 0 { bell.forecast(ring, tone) == some(after.cents(tone)) }
 }
 
@@ -123,7 +113,7 @@ pub proof fn a_plan_keeps_its_word(bell: Bell, tone: Tone) {
   claim after.cents(tone) == bell.planned_cents(tone)
   claim identical(score.struck(after), score.planned(bell))
   claim if bell.has_plan() {
-    after.last_move(tone) == bell.cents(tone) - after.cents(tone)
+    after.last_fall(tone) == bell.cents(tone) - after.cents(tone)
   }
 }
 

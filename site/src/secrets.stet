@@ -29,7 +29,7 @@ pub spec fn look_alike(one: Bell, other: Bell) -> Bool {
 pub proof fn no_figure_tells_them_apart(one: Bell, other: Bell, ring: Ring, tone: Tone) {
   require look_alike(one, other)
   claim one.measured(ring, tone) == other.measured(ring, tone)
-  claim one.last_move(tone) == other.last_move(tone)
+  claim one.last_fall(tone) == other.last_fall(tone)
   claim one.forecast(ring, tone) == other.forecast(ring, tone)
   claim one.answer(tone) == other.answer(tone)
   claim one.spare(ring) == other.spare(ring)

@@ -1,7 +1,7 @@
 // How far the work on a bell has got, judged only by what the player can see.
-import ./bell { Bell, tuning_of }
+import ./bell { Bell, after_cut, tuning_of }
 import ./casting { Ring, ring_count }
-import ./laws { a_flat_tone_is_for_good, after_cut, the_gauges_are_right }
+import ./laws { a_flat_tone_is_for_good, the_gauges_are_right }
 import ./tones { Tone }
 
 pub type Stage = fresh | trying | tuning | worn | at_risk | spoiled(List<Tone>) | naming | finished

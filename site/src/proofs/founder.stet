@@ -14,22 +14,22 @@ spec fn fall(reserves: [Reserve], route: [Int], tone: Int) -> Int {
   route[0] * reserves[0].drops[tone] + fall(reserves[1..], route[1..], tone)
 }
 
-spec fn is_route(route: [Int], cents: Chord, reserves: [Reserve], tolerance: Int) -> Bool {
+spec fn is_route(route: [Int], cents: Chord, reserves: [Reserve], margin: Int) -> Bool {
   route.size == reserves.size
     and (every i in 0..route.size { 0 <= route[i] <= reserves[i].cuts_left })
     and (every tone in 0..tone_count {
-      -tolerance <= cents[tone] - fall(reserves, route, tone) <= tolerance
+      -margin <= cents[tone] - fall(reserves, route, tone) <= margin
     })
 }
 
-spec fn has_no_route(cents: Chord, reserves: [Reserve], tolerance: Int) -> Bool {
-  every route: List<Int> { not is_route(route, cents, reserves, tolerance) }
+spec fn has_no_route(cents: Chord, reserves: [Reserve], margin: Int) -> Bool {
+  every route: List<Int> { not is_route(route, cents, reserves, margin) }
 }
 
 // Every route takes at least this many cuts from the first ring.
-spec fn needs_at_least(cuts: Int, cents: Chord, reserves: [Reserve], tolerance: Int) -> Bool {
+spec fn needs_at_least(cuts: Int, cents: Chord, reserves: [Reserve], margin: Int) -> Bool {
   every route: List<Int> {
-    if is_route(route, cents, reserves, tolerance) { route[0] >= cuts }
+    if is_route(route, cents, reserves, margin) { route[0] >= cuts }
   }
 }
 
@@ -48,30 +48,24 @@ proof fn no_ring_falls_further(reserves: [Reserve], route: [Int], tone: Int) {
   if route.size > 0 { no_ring_falls_further(reserves[1..], route[1..], tone) }
 }
 
-proof fn no_route_starts_flat(cents: Chord, reserves: [Reserve], tolerance: Int) {
+proof fn no_route_starts_flat(cents: Chord, reserves: [Reserve], margin: Int) {
   claim every route: List<Int> {
     every tone in 0..tone_count {
-      if is_route(route, cents, reserves, tolerance) { cents[tone] >= -tolerance }
+      if is_route(route, cents, reserves, margin) { cents[tone] >= -margin }
     }
   }
 }
 
-spec fn is_safe(ring: Reserve, cuts: Int, cents: Chord, tolerance: Int) -> Bool {
-  every tone in 0..tone_count { cuts * ring.drops[tone] <= cents[tone] + tolerance }
+spec fn is_safe(ring: Reserve, cuts: Int, cents: Chord, margin: Int) -> Bool {
+  every tone in 0..tone_count { cuts * ring.drops[tone] <= cents[tone] + margin }
 }
 
 // Starting from `lowest`, no route leaves a tone sharp, even without its first `done` rings.
-spec fn is_floor(
-  lowest: Chord,
-  done: Int,
-  cents: Chord,
-  reserves: [Reserve],
-  tolerance: Int,
-) -> Bool {
+spec fn is_floor(lowest: Chord, done: Int, cents: Chord, reserves: [Reserve], margin: Int) -> Bool {
   every route: List<Int> {
     every tone in 0..tone_count {
-      if is_route(route, cents, reserves, tolerance) {
-        lowest[tone] - fall(reserves[done..], route[done..], tone) <= tolerance
+      if is_route(route, cents, reserves, margin) {
+        lowest[tone] - fall(reserves[done..], route[done..], tone) <= margin
       }
     }
   }
@@ -84,30 +78,30 @@ proof fn floor_sinks(
   cuts: Int,
   cents: Chord,
   reserves: [Reserve],
-  tolerance: Int,
+  margin: Int,
 ) {
   require 0 <= i < reserves.size and is_lowered(after, before, reserves[i], cuts)
-  require is_floor(before, i, cents, reserves, tolerance)
+  require is_floor(before, i, cents, reserves, margin)
   require every count in 0..=reserves[i].cuts_left {
-    if is_safe(reserves[i], count, cents, tolerance) { count <= cuts }
+    if is_safe(reserves[i], count, cents, margin) { count <= cuts }
   }
 
-  claim is_floor(after, i + 1, cents, reserves, tolerance)
+  claim is_floor(after, i + 1, cents, reserves, margin)
 
   prove every route: List<Int> {
     every tone in 0..tone_count {
-      if is_route(route, cents, reserves, tolerance) {
-        after[tone] - fall(reserves[i + 1..], route[i + 1..], tone) <= tolerance
+      if is_route(route, cents, reserves, margin) {
+        after[tone] - fall(reserves[i + 1..], route[i + 1..], tone) <= margin
       }
     }
   } by {
     prove every other in 0..tone_count {
-      route[i] * reserves[i].drops[other] <= cents[other] + tolerance
+      route[i] * reserves[i].drops[other] <= cents[other] + margin
     } by {
       no_ring_falls_further(reserves, route, other)
     }
 
-    prove is_safe(reserves[i], route[i], cents, tolerance)
+    prove is_safe(reserves[i], route[i], cents, margin)
   }
 }
 
@@ -141,11 +135,11 @@ proof fn a_route_is_its_cuts(
   depths: [Depth; ring_count],
   cents: Chord,
   reserves: [Reserve],
-  tolerance: Int,
+  margin: Int,
 ) {
   require not bell.is_hung and describes(bell, cents, reserves) and leads_to(bell, route, depths)
   require every ring in 0..ring_count { route[ring] >= 0 }
-  claim is_route(route, cents, reserves, tolerance) == bell.ends_within(depths, tolerance)
+  claim is_route(route, cents, reserves, margin) == bell.ends_within(depths, margin)
 
   prove every tone: Tone {
     bell.cents_at(depths, tone) == cents[Int(tone)] - fall(reserves, route, Int(tone))
@@ -186,22 +180,22 @@ proof fn falls_agree(
   }
 }
 
-proof fn routes_are_cuts(bell: Bell, cents: Chord, reserves: [Reserve], tolerance: Int) {
+proof fn routes_are_cuts(bell: Bell, cents: Chord, reserves: [Reserve], margin: Int) {
   require describes(bell, cents, reserves)
   claim every route: List<Int> {
-    if not bell.is_hung and is_route(route, cents, reserves, tolerance) {
-      leads_within(bell, route, tolerance)
+    if not bell.is_hung and is_route(route, cents, reserves, margin) {
+      leads_within(bell, route, margin)
     }
   } by {
-    a_route_is_its_cuts(bell, route, depths_after(bell, route), cents, reserves, tolerance)
+    a_route_is_its_cuts(bell, route, depths_after(bell, route), cents, reserves, margin)
   }
 
   claim every depths: [Depth; ring_count] {
-    if not bell.is_hung and bell.ends_within(depths, tolerance) {
-      not has_no_route(cents, reserves, tolerance)
+    if not bell.is_hung and bell.ends_within(depths, margin) {
+      not has_no_route(cents, reserves, margin)
     }
   } by {
-    a_route_is_its_cuts(bell, route_to(bell, depths), depths, cents, reserves, tolerance)
+    a_route_is_its_cuts(bell, route_to(bell, depths), depths, cents, reserves, margin)
   }
 }
 
