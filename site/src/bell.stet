@@ -1,12 +1,12 @@
 // A bell on the lathe. Its casting is private, so the page can show only what the player has found.
 import json { Json }
-import ./casting { Casting, Depth, Ring, max_depth, ring_count }
+import ./casting { Casting, Depth, Depths, Ring, max_depth, ring_count }
 import ./molds { Mold }
 import ./tones { Tone, tone_count }
 
 pub type Tuning = sharp | sweet | flat
 
-// A number of cuts for each ring.
+// How many cuts one move takes from each ring. Adding them to a bell's depths gives its new depths.
 pub type Cuts = [Depth; ring_count]
 
 const no_cuts: Cuts = [0; ring_count]
@@ -23,7 +23,7 @@ pub data Marks { plan: Cuts, guesses: [Ring?; tone_count] }
 pub type Bell {
   pub readonly mold: Mold,
   casting: Casting,
-  pub readonly depths: [Depth; ring_count] = [0; ring_count],
+  pub readonly depths: Depths = [0; ring_count],
   pub readonly last_cut: Ring? = none,
   pub readonly guesses: [Ring?; tone_count] = [none; tone_count],
   pub readonly is_hung: Bool = false,
@@ -88,18 +88,18 @@ pub spec fn Bell.moves_most(self, ring: Ring, tone: Tone) -> Bool {
   every other in 0..ring_count { other == ring or @drop(other, tone) < @drop(ring, tone) }
 }
 
-pub spec fn Bell.cents_at(self, depths: [Depth; ring_count], tone: Tone) -> Int {
+pub spec fn Bell.cents_at(self, depths: Depths, tone: Tone) -> Int {
   @casting.sharpness(depths, tone)
 }
 
 // Whether cutting on to these depths would leave every tone within this many cents of true.
-pub spec fn Bell.ends_within(self, depths: [Depth; ring_count], margin: Int) -> Bool {
+pub spec fn Bell.ends_within(self, depths: Depths, margin: Int) -> Bool {
   (every ring in 0..ring_count { depths[ring] >= @depths[ring] })
     and (every tone: Tone { -margin <= @cents_at(depths, tone) <= margin })
 }
 
 pub spec fn Bell.can_end_within(self, margin: Int) -> Bool {
-  any depths: [Depth; ring_count] { @ends_within(depths, margin) }
+  any depths: Depths { @ends_within(depths, margin) }
 }
 
 pub fn Bell.cut_count(self) -> Int { @depths.sum(depth => Int(depth)) }
@@ -170,7 +170,7 @@ fn Bell.measured_fall(self, cuts: Cuts, tone: Tone) -> Int {
 }
 
 // If the cuts are all from tried rings, the notebook tells just where they'd leave a tone.
-proof fn the_fall_adds_up(bell: Bell, cuts: Cuts, depths: Cuts, tone: Tone) {
+proof fn the_fall_adds_up(bell: Bell, cuts: Cuts, depths: Depths, tone: Tone) {
   require every ring in 0..ring_count {
     depths[ring] == bell.depths[ring] + cuts[ring] and (cuts[ring] == 0 or bell.depths[ring] > 0)
   }

@@ -14,6 +14,9 @@ pub type Ring = Int where 0 <= it < ring_count
 // How many cuts a ring has had.
 pub type Depth = Int where 0 <= it <= max_depth
 
+// How many cuts each ring has had, since the bell was cast.
+pub type Depths = [Depth; ring_count]
+
 // The steps of metal that were added to a ring of the tuned bell. There's always one for a trial.
 pub type Spare = Int where 1 <= it <= max_depth
 
@@ -45,7 +48,7 @@ pub fn Casting.drop(self, ring: Ring, tone: Tone) -> Int {
 }
 
 // The cents by which a tone is sharp once the rings are cut to these depths. Flat is negative.
-pub fn Casting.sharpness(self, depths: [Depth; ring_count], tone: Tone) -> Int {
+pub fn Casting.sharpness(self, depths: Depths, tone: Tone) -> Int {
   var cents = 0
   for ring in 0..ring_count { cents += (@spare[ring] - depths[ring]) * @drop(ring, tone) }
   cents

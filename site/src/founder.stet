@@ -1,6 +1,6 @@
 // The founder cast the bell, so she knows its rings, and can say how to get the best from it.
 import ./bell { Bell, after_cut }
-import ./casting { Depth, Ring, max_depth, ring_count }
+import ./casting { Depth, Depths, Ring, max_depth, ring_count }
 import ./tones { Tone, tone_count }
 
 part proofs/founder

@@ -1,6 +1,6 @@
 // The rules of the game that take more than one call to state. Nothing here runs in the page.
 import ./bell { Bell, after_cut }
-import ./casting { Casting, Depth, Ring, max_depth, ring_count }
+import ./casting { Casting, Depths, Ring, max_depth, ring_count }
 import ./molds { Mold }
 import ./score
 import ./tones { Tone }
@@ -58,12 +58,7 @@ pub proof fn trial_cuts_leave_every_tone_sharp(mold: Mold, seed: Int, trials: [R
   spare_metal_keeps_it_sharp(made, after_cuts(mold, made, trials).depths, made.governor(tone), tone)
 }
 
-proof fn spare_metal_keeps_it_sharp(
-  casting: Casting,
-  depths: [Depth; ring_count],
-  ring: Ring,
-  tone: Tone,
-) {
+proof fn spare_metal_keeps_it_sharp(casting: Casting, depths: Depths, ring: Ring, tone: Tone) {
   require every other in 0..ring_count { depths[other] <= casting.spare[other] }
   require depths[ring] < casting.spare[ring]
   claim casting.sharpness(depths, tone) >= casting.drop(ring, tone)
@@ -77,7 +72,7 @@ pub proof fn a_flat_tone_is_for_good(bell: Bell, tone: Tone) {
   require bell.tuning(tone) == :flat
   claim not bell.can_end_within(bell.mold.tolerance)
 
-  prove every depths: [Depth; ring_count] {
+  prove every depths: Depths {
     if bell.ends_within(depths, bell.mold.tolerance) {
       bell.cents_at(depths, tone) <= bell.cents(tone)
     }

@@ -1,6 +1,6 @@
 // The outlines in the picture of a bell, as SVG paths. The bell's axis is at x = 0.
 import math { tau }
-import ./casting { Depth, Ring, ring_count }
+import ./casting { Depth, Depths, Ring, ring_count }
 
 const shoulder_y = -150.0
 const ring_height = 39.0
@@ -56,7 +56,7 @@ pub fn moldings() -> Text {
 }
 
 // The face of the metal where the bell is sliced in half. Each cut makes a notch in it deeper.
-pub fn section(depths: [Depth; ring_count]) -> Text {
+pub fn section(depths: Depths) -> Text {
   var wall = List<(F64, F64)>()
   for ring, depth in depths {
     for y in [ring_top(ring), ring_middle(ring), ring_top(ring + 1)] {

@@ -118,13 +118,13 @@ spec fn describes(bell: Bell, cents: Chord, reserves: [Reserve]) -> Bool {
     and (every tone: Tone { cents[Int(tone)] == bell.cents(tone) })
 }
 
-spec fn leads_to(bell: Bell, route: [Int], depths: [Depth; ring_count]) -> Bool {
+spec fn leads_to(bell: Bell, route: [Int], depths: Depths) -> Bool {
   route.size == ring_count
     and every ring in 0..ring_count { depths[ring] == bell.depths[ring] + route[ring] }
 }
 
 spec fn leads_within(bell: Bell, route: [Int], margin: Int) -> Bool {
-  any depths: [Depth; ring_count] {
+  any depths: Depths {
     leads_to(bell, route, depths) and bell.ends_within(depths, margin)
   }
 }
@@ -132,7 +132,7 @@ spec fn leads_within(bell: Bell, route: [Int], margin: Int) -> Bool {
 proof fn a_route_is_its_cuts(
   bell: Bell,
   route: [Int],
-  depths: [Depth; ring_count],
+  depths: Depths,
   cents: Chord,
   reserves: [Reserve],
   margin: Int,
@@ -150,7 +150,7 @@ proof fn a_route_is_its_cuts(
 }
 
 // How far a tone falls as the rings from `first` on are cut to these depths.
-spec fn fall_to(bell: Bell, depths: [Depth; ring_count], tone: Tone, first: Size) -> Int {
+spec fn fall_to(bell: Bell, depths: Depths, tone: Tone, first: Size) -> Int {
   decreases ring_count - first
 
   if first >= ring_count { return 0 }
@@ -158,14 +158,14 @@ spec fn fall_to(bell: Bell, depths: [Depth; ring_count], tone: Tone, first: Size
     + fall_to(bell, depths, tone, first + 1)
 }
 
-proof fn cuts_add_up(bell: Bell, depths: [Depth; ring_count], tone: Tone) {
+proof fn cuts_add_up(bell: Bell, depths: Depths, tone: Tone) {
   claim bell.cents_at(depths, tone) == bell.cents(tone) - fall_to(bell, depths, tone, 0)
 }
 
 proof fn falls_agree(
   bell: Bell,
   route: [Int],
-  depths: [Depth; ring_count],
+  depths: Depths,
   cents: Chord,
   reserves: [Reserve],
   tone: Tone,
@@ -190,7 +190,7 @@ proof fn routes_are_cuts(bell: Bell, cents: Chord, reserves: [Reserve], margin: 
     a_route_is_its_cuts(bell, route, depths_after(bell, route), cents, reserves, margin)
   }
 
-  claim every depths: [Depth; ring_count] {
+  claim every depths: Depths {
     if not bell.is_hung and bell.ends_within(depths, margin) {
       not has_no_route(cents, reserves, margin)
     }
@@ -199,7 +199,7 @@ proof fn routes_are_cuts(bell: Bell, cents: Chord, reserves: [Reserve], margin: 
   }
 }
 
-fn depths_after(bell: Bell, route: [Int]) -> [Depth; ring_count] {
+fn depths_after(bell: Bell, route: [Int]) -> Depths {
   require route.size == ring_count
   require every ring in 0..ring_count { 0 <= route[ring] <= max_depth - bell.depths[ring] }
   claim leads_to(bell, route, result)
@@ -209,7 +209,7 @@ fn depths_after(bell: Bell, route: [Int]) -> [Depth; ring_count] {
   depths
 }
 
-fn route_to(bell: Bell, depths: [Depth; ring_count]) -> List<Int> {
+fn route_to(bell: Bell, depths: Depths) -> List<Int> {
   claim leads_to(bell, result, depths)
 
   List.filled_by(ring_count, ring => depths[ring] - bell.depths[ring])
@@ -219,7 +219,7 @@ fn route_to(bell: Bell, depths: [Depth; ring_count]) -> List<Int> {
 proof fn deepest_cut_keeps_the_goal(bell: Bell, route: [Int], deepest: Ring, margin: Int) {
   require not bell.ends_within(bell.depths, margin) and margin <= bell.mold.tolerance
   require route.size == ring_count and every ring in 0..ring_count { route[ring] <= route[deepest] }
-  claim every depths: [Depth; ring_count] {
+  claim every depths: Depths {
     if not bell.is_hung and leads_to(bell, route, depths) and bell.ends_within(depths, margin) {
       bell.can_cut(deepest)
         and bell.can_end_within(bell.mold.tolerance)
