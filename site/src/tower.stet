@@ -52,76 +52,40 @@ pub fn Tower.is_marked_since(self, mold: Mold, changes: Size) -> Bool {
 // `seen` is the bell as the player saw it, which another window may have changed since. Returns
 // false if the move is refused.
 pub fn Tower.apply(edit self, seen: Bell, move: Move) -> Bool {
-  // No bell changes but the very one that the player saw.
-  claim every other: Mold { old @bell(other) == seen or @bell(other) == old @bell(other) }
-  claim @changes == old @changes + Int(result)
-
   spec mold = seen.mold
 
-  // No move puts metal back, raises a tone or touches another bell.
-  claim every ring in 0..ring_count { @bell(mold).depths[ring] >= old @bell(mold).depths[ring] }
-  claim every tone: Tone { @bell(mold).cents(tone) <= old @bell(mold).cents(tone) }
+  // A move is made just when it's allowed. A refusal changes nothing, and no other bell changes.
+  claim result == old @allows(seen, move)
+  claim result or self == old self
   claim every other: Mold { other == mold or @bell(other) == old @bell(other) }
-  claim result or @bell(mold) == old @bell(mold)
-  claim if old @bell(mold).is_hung { not result }
 
-  spec before = old @bell(mold)
-
-  // It's still the same bell, whatever the move.
-  claim @bell(mold).cast_as() == before.cast_as()
-
-  // Until it's hung, a move that's meant for it is refused only for these reasons.
-  claim if before == seen and not before.is_hung {
-    result == match move {
-      :cut(ring) => before.depths[ring] < max_depth
-      :pencil(ring) =>
-        before.depths[ring] > 0 and before.depths[ring] + before.plan[ring] < max_depth
-      :rub_out(ring) => before.plan[ring] > 0
-      :rub_out_plan | :cut_plan => before.has_plan()
-      :restore(marks, since) => before.can_restore(marks) and not old @is_marked_since(mold, since)
-      :name(_, _) | :hang => true
-    }
+  // This is what a move does to each part of its bell.
+  claim if result { @bell(mold).cast_as() == seen.cast_as() }
+  claim if result {
+    every ring: Ring { @bell(mold).depths[ring] == depth_after(seen, move, ring) }
   }
 
-  // Only cutting takes metal, only naming or an Undo changes a name, and only hanging hangs the
-  // bell.
-  claim every ring: Ring {
-    @bell(mold).depths[ring]
-      == before.depths[ring] + match move {
-        :cut(shaved) if result and shaved == ring => 1
-        :cut_plan if result => before.plan[ring]
-        else => 0
-      }
+  claim if result {
+    every ring: Ring { @bell(mold).plan[ring] == plan_after(seen, move, ring) }
   }
 
-  claim every tone: Tone {
-    if result and move is :name(named, ring) and named == tone {
-      @bell(mold).guess(tone) == ring
-    } else if result and move is :restore(marks, _) {
-      @bell(mold).guess(tone) == marks.guesses[Int(tone)]
-    } else {
-      @bell(mold).guess(tone) == before.guess(tone)
-    }
+  claim if result {
+    every tone: Tone { @bell(mold).guess(tone) == name_after(seen, move, tone) }
   }
 
-  // The pencil changes nothing but the plan.
-  claim if move is :pencil(_) | :rub_out(_) | :rub_out_plan {
-    @bell(mold).is_same_but_for_plan(before)
+  claim if result { @bell(mold).is_hung == (move == :hang) }
+
+  // So no move raises a tone, and the pencil leaves even the latest fall alone.
+  claim if result {
+    every tone: Tone { @bell(mold).cents(tone) <= seen.cents(tone) }
   }
 
-  claim @bell(mold).is_hung == (before.is_hung or (result and move == :hang))
-
-  claim every ring: Ring {
-    @bell(mold).plan[ring] == match move {
-      :pencil(marked) if result and marked == ring => before.plan[ring] + 1
-      :rub_out(marked) | :cut(marked) if result and marked == ring => max(0, before.plan[ring] - 1)
-      :rub_out_plan | :cut_plan | :hang if result => 0
-      :restore(marks, _) if result => marks.plan[ring]
-      else => before.plan[ring]
-    }
+  claim if result and move is :pencil(_) | :rub_out(_) | :rub_out_plan {
+    @bell(mold).is_same_but_for_plan(seen)
   }
 
-  // Every change to a plan or to names is noted, and nothing else is.
+  // The tower counts each move, and notes just those that change a plan or names.
+  claim @changes == old @changes + Int(result)
   claim every other: Mold, count: Size {
     @is_marked_since(other, count)
       == if @bell(other).marks() != old @bell(other).marks() {
@@ -148,6 +112,46 @@ pub fn Tower.apply(edit self, seen: Bell, move: Move) -> Bool {
   if is_done { @changes += 1 }
   if bell.marks() != seen.marks() { @marked_at[Int(seen.mold)] = @changes }
   is_done
+}
+
+// A move is only for the very bell that the player saw, and only until it's hung.
+spec fn Tower.allows(self, seen: Bell, move: Move) -> Bool {
+  @bell(seen.mold) == seen and not seen.is_hung and match move {
+    :cut(ring) => seen.depths[ring] < max_depth
+    :pencil(ring) => seen.depths[ring] > 0 and seen.depths[ring] + seen.plan[ring] < max_depth
+    :rub_out(ring) => seen.plan[ring] > 0
+    :rub_out_plan | :cut_plan => seen.has_plan()
+    :restore(marks, since) => seen.can_restore(marks) and not @is_marked_since(seen.mold, since)
+    :name(_, _) | :hang => true
+  }
+}
+
+// Only cutting takes metal, and nothing puts it back.
+spec fn depth_after(bell: Bell, move: Move, ring: Ring) -> Int {
+  match move {
+    :cut(shaved) if shaved == ring => bell.depths[ring] + 1
+    :cut_plan => bell.depths[ring] + bell.plan[ring]
+    else => bell.depths[ring]
+  }
+}
+
+spec fn plan_after(bell: Bell, move: Move, ring: Ring) -> Int {
+  match move {
+    :pencil(marked) if marked == ring => bell.plan[ring] + 1
+    :rub_out(marked) | :cut(marked) if marked == ring => max(0, bell.plan[ring] - 1)
+    :rub_out_plan | :cut_plan | :hang => 0
+    :restore(marks, _) => marks.plan[ring]
+    else => bell.plan[ring]
+  }
+}
+
+// Only naming or an Undo changes a name.
+spec fn name_after(bell: Bell, move: Move, tone: Tone) -> Ring? {
+  match move {
+    :name(named, ring) if named == tone => ring
+    :restore(marks, _) => marks.guesses[Int(tone)]
+    else => bell.guess(tone)
+  }
 }
 
 // Melts a bell down and casts another in its mold. That's no undo, since the rings are all new.
