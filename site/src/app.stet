@@ -10,15 +10,15 @@ import ./casting { Casting }
 import ./copies { wins }
 import ./desk { Desk }
 import ./foundry
-import ./save
-import ./keeper
-import ./moves
-import ./questions
-import ./reader
 import ./help { Help }
+import ./keeper
 import ./keys
 import ./lathe { Lathe }
+import ./moves
 import ./plan { Plan }
+import ./questions
+import ./reader
+import ./save
 import ./sound
 import ./speaker { Speaker, WebSpeaker }
 import ./tower { Tower, tower_in }

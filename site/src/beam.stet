@@ -4,8 +4,8 @@ import widgets/tabs
 import ./bell { Bell }
 import ./chime
 import ./foundry
-import ./save
 import ./molds { Mold }
+import ./save
 import ./shapes
 import ./verdict { judge }
 

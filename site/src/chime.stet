@@ -1,6 +1,6 @@
 // The Westminster chime, rung on the tower's five bells just as the player has left them.
-import ./save
 import ./molds { Mold }
+import ./save
 import ./score
 import ./sound
 

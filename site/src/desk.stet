@@ -2,10 +2,10 @@
 import icons { Icon }
 import ./bell { Bell }
 import ./foundry
-import ./undo
-import ./questions
 import ./gauges { Gauges }
 import ./notebook { Notebook }
+import ./questions
+import ./undo
 
 pub view Desk(bell: Bell) {
   <section class="desk" aria-label="The tuner's desk">

@@ -2,8 +2,8 @@
 import widgets/shortcuts { Command }
 import ./casting { Ring, ring_count }
 import ./foundry
-import ./undo
 import ./moves
+import ./undo
 
 type Order = choose(Ring) | cut | pencil | rub_out | undo | strike | hear_in_tune
 

@@ -3,11 +3,11 @@ import icons { Icon }
 import ./bell { Bell }
 import ./casting { Ring }
 import ./foundry
-import ./save
-import ./moves
 import ./gauges { Readout }
+import ./moves
 import ./picture { Picture }
 import ./result { Finale, Result }
+import ./save
 import ./stage { tones_at_risk }
 import ./verdict { judge }
 import ./wording
